@@ -1,0 +1,21 @@
+// Every space rests on three axes of linear light. A Basis relates those axes to the hub, which is
+// CIE XYZ under the white D65.
+
+import ./matrix { Matrix, Triple }
+
+// A basis may magnify rounding errors by at most this much, or round trips would miss their
+// tolerance. Real spaces score under 10.
+const max_condition = 100.0
+
+internal type Basis { internal readonly to_hub: Matrix, internal readonly from_hub: Matrix }
+
+// Returns none if the matrix is singular, or nearly so.
+internal fn Basis.of(to_hub: Matrix) -> Basis? {
+  from_hub = to_hub.inverse()
+  if to_hub.norm() * from_hub.norm() <= max_condition { Basis { to_hub, from_hub } } else { none }
+}
+
+// Expresses the same light on another basis.
+internal fn Basis.change(self, to: Basis, light: Triple) -> Triple {
+  if self == to { light } else { to.from_hub.apply(@to_hub.apply(light)) }
+}
