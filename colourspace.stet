@@ -5,13 +5,16 @@ pub module
 part types/xyz
 
 import ./space { convert }
+import ./transfer
 import ./white
 
 must not panic
 
 pub type Chromaticity = white.Chromaticity
+pub type InvalidTransfer = transfer.InvalidTransfer
 pub type InvalidWhite = white.InvalidWhite
 pub type Space = space.Space
+pub type Transfer = transfer.Transfer
 pub type White = white.White
 
 // What every colour type has. The coordinates are in the order of the type's fields.
