@@ -2,8 +2,9 @@
 
 pub module
 
-part types/xyz
+part types/rgb, types/xyz
 
+import ./profile
 import ./space { convert }
 import ./transfer
 import ./white
@@ -11,8 +12,11 @@ import ./white
 must not panic
 
 pub type Chromaticity = white.Chromaticity
+pub type InvalidPrimaries = profile.InvalidPrimaries
 pub type InvalidTransfer = transfer.InvalidTransfer
 pub type InvalidWhite = white.InvalidWhite
+pub type Primaries = profile.Primaries
+pub type Profile = profile.Profile
 pub type Space = space.Space
 pub type Transfer = transfer.Transfer
 pub type White = white.White

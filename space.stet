@@ -1,14 +1,44 @@
 // Colour spaces as values, and the one conversion that serves every pair of them.
 
+import arrays
 import ./basis { Basis }
 import ./matrix { Triple }
+import ./profile { Profile }
+import ./transfer { Transfer }
 import ./white { White }
 
+// How coordinates stand for the linear light on a basis.
+type Encoding = linear | curved(Transfer)
+
 // Says what a colour's three coordinates mean.
-pub type Space { basis: Basis }
+pub type Space { basis: Basis, encoding: Encoding }
 
-pub fn Space.xyz(white: White) -> Space { Space { basis: white.basis } }
+pub fn Space.xyz(white: White) -> Space { Space { basis: white.basis, encoding: :linear } }
 
+pub fn Space.linear_rgb(profile: Profile) -> Space {
+  Space { basis: profile.basis, encoding: :linear }
+}
+
+pub fn Space.rgb(profile: Profile) -> Space {
+  Space { basis: profile.basis, encoding: :curved(profile.transfer) }
+}
+
+// Undoes only the layers in which the two spaces differ, so that what they share adds no rounding.
 internal fn convert(from: Space, to: Space, coordinates: Triple) -> Triple {
-  from.basis.change(to.basis, coordinates)
+  if from == to { return coordinates }
+  to.encoding.encode(from.basis.change(to.basis, from.encoding.decode(coordinates)))
+}
+
+fn Encoding.decode(self, coordinates: Triple) -> Triple {
+  match self {
+    :linear => coordinates
+    :curved(transfer) => arrays.map(coordinates, value => transfer.decode(value))
+  }
+}
+
+fn Encoding.encode(self, light: Triple) -> Triple {
+  match self {
+    :linear => light
+    :curved(transfer) => arrays.map(light, value => transfer.encode(value))
+  }
 }
