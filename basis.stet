@@ -15,6 +15,14 @@ internal fn Basis.of(to_hub: Matrix) -> Basis? {
   if to_hub.norm() * from_hub.norm() <= max_condition { Basis { to_hub, from_hub } } else { none }
 }
 
+// The same axes, rescaled so that the light `unit` has the coordinates (1, 1, 1).
+internal fn Basis.in_units_of(self, unit: Triple) -> Basis {
+  Basis {
+    to_hub: @to_hub.after(Matrix.diagonal(unit)),
+    from_hub: Matrix.diagonal([1.0 / unit[0], 1.0 / unit[1], 1.0 / unit[2]]).after(@from_hub),
+  }
+}
+
 // Expresses the same light on another basis.
 internal fn Basis.change(self, to: Basis, light: Triple) -> Triple {
   if self == to { light } else { to.from_hub.apply(@to_hub.apply(light)) }

@@ -2,8 +2,9 @@
 
 pub module
 
-part types/rgb, types/xyz
+part types/lab, types/rgb, types/xyz
 
+import ./perceptual
 import ./profile
 import ./space { convert }
 import ./transfer
@@ -15,6 +16,7 @@ pub type Chromaticity = white.Chromaticity
 pub type InvalidPrimaries = profile.InvalidPrimaries
 pub type InvalidTransfer = transfer.InvalidTransfer
 pub type InvalidWhite = white.InvalidWhite
+pub type Perceptual = perceptual.Perceptual
 pub type Primaries = profile.Primaries
 pub type Profile = profile.Profile
 pub type Space = space.Space

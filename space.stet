@@ -3,12 +3,13 @@
 import arrays
 import ./basis { Basis }
 import ./matrix { Triple }
+import ./perceptual { Model, Perceptual }
 import ./profile { Profile }
 import ./transfer { Transfer }
 import ./white { White }
 
 // How coordinates stand for the linear light on a basis.
-type Encoding = linear | curved(Transfer)
+type Encoding = linear | curved(Transfer) | perceptual(Model)
 
 // Says what a colour's three coordinates mean.
 pub type Space { basis: Basis, encoding: Encoding }
@@ -23,6 +24,11 @@ pub fn Space.rgb(profile: Profile) -> Space {
   Space { basis: profile.basis, encoding: :curved(profile.transfer) }
 }
 
+// Lightness, a and b.
+pub fn Space.lab(perceptual: Perceptual) -> Space {
+  Space { basis: perceptual.basis(), encoding: :perceptual(perceptual.model()) }
+}
+
 // Undoes only the layers in which the two spaces differ, so that what they share adds no rounding.
 internal fn convert(from: Space, to: Space, coordinates: Triple) -> Triple {
   if from == to { return coordinates }
@@ -33,6 +39,7 @@ fn Encoding.decode(self, coordinates: Triple) -> Triple {
   match self {
     :linear => coordinates
     :curved(transfer) => arrays.map(coordinates, value => transfer.decode(value))
+    :perceptual(model) => model.decode(coordinates)
   }
 }
 
@@ -40,5 +47,6 @@ fn Encoding.encode(self, light: Triple) -> Triple {
   match self {
     :linear => light
     :curved(transfer) => arrays.map(light, value => transfer.encode(value))
+    :perceptual(model) => model.encode(light)
   }
 }

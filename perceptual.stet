@@ -1,0 +1,91 @@
+// Oklab and CIELAB. Both compress three linear signals by a cube root, and then mix those responses
+// into a lightness and two opponent axes, a and b.
+
+import arrays
+import ./basis { Basis }
+import ./matrix { Matrix, Triple }
+import ./white { White }
+
+// A choice of perceptual space.
+pub type Perceptual = oklab | cielab(White)
+
+// The formula of a perceptual space, which is the same whatever its white.
+internal type Model = oklab | cielab
+
+// Oklab's matrices are those of CSS Color 4, which take the hub's white to exactly (1, 0, 0).
+const xyz_to_cones = Matrix {
+  rows: [
+    [0.8190224379967030, 0.3619062600528904, -0.1288737815209879],
+    [0.0329836539323885, 0.9292868615863434, 0.0361446663506424],
+    [0.0481771893596242, 0.2642395317527308, 0.6335478284694309],
+  ],
+}
+
+const oklab_mix = Matrix {
+  rows: [
+    [0.2104542683093140, 0.7936177747023054, -0.0040720430116193],
+    [1.9779985324311684, -2.4285922420485799, 0.4505937096174110],
+    [0.0259040424655478, 0.7827717124575296, -0.8086757549230774],
+  ],
+}
+
+const oklab_unmix = oklab_mix.inverse()
+const oklab_basis = Basis.of(xyz_to_cones.inverse()) else panic("Oklab's cones are independent")
+
+const cielab_mix = Matrix { rows: [[0.0, 116.0, 0.0], [500.0, -500.0, 0.0], [0.0, 200.0, -200.0]] }
+const cielab_unmix = cielab_mix.inverse()
+
+// CIELAB's response is a straight line below the knee. A response here is the standard's f(t) less
+// its offset, so that black is exactly zero and dark colours keep their precision.
+const cielab_offset = 4.0 / 29.0
+const cielab_knee = 2.0 / 29.0
+const cielab_slope = 841.0 / 108.0
+
+internal fn Perceptual.model(self) -> Model {
+  match self {
+    :oklab => :oklab
+    :cielab(_) => :cielab
+  }
+}
+
+// The basis of the three signals. Each of them is 1 for white.
+internal fn Perceptual.basis(self) -> Basis {
+  match self {
+    :oklab => oklab_basis
+    :cielab(white) => white.basis.in_units_of(white.chromaticity.at_full_luminance())
+  }
+}
+
+// From the linear signals to lightness, a and b.
+internal fn Model.encode(self, signals: Triple) -> Triple {
+  match self {
+    :oklab => oklab_mix.apply(arrays.map(signals, signal => signal.cbrt()))
+    :cielab => cielab_mix.apply(arrays.map(signals, cielab_response))
+  }
+}
+
+// From lightness, a and b to the linear signals.
+internal fn Model.decode(self, lab: Triple) -> Triple {
+  match self {
+    :oklab => arrays.map(@responses(lab), cube)
+    :cielab => arrays.map(@responses(lab), cielab_signal)
+  }
+}
+
+fn Model.responses(self, lab: Triple) -> Triple {
+  match self {
+    :oklab => oklab_unmix.apply(lab)
+    :cielab => cielab_unmix.apply(lab)
+  }
+}
+
+fn cielab_response(signal: F64) -> F64 {
+  line = signal * cielab_slope
+  if line <= cielab_knee { line } else { signal.cbrt() - cielab_offset }
+}
+
+fn cielab_signal(response: F64) -> F64 {
+  if response <= cielab_knee { response / cielab_slope } else { cube(response + cielab_offset) }
+}
+
+fn cube(x: F64) -> F64 { x * x * x }
