@@ -2,7 +2,7 @@
 
 pub module
 
-part types/lab, types/rgb, types/xyz
+part types/cylinders, types/lab, types/rgb, types/xyz
 
 import ./perceptual
 import ./profile

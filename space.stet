@@ -2,6 +2,7 @@
 
 import arrays
 import ./basis { Basis }
+import ./form { Form }
 import ./matrix { Triple }
 import ./perceptual { Model, Perceptual }
 import ./profile { Profile }
@@ -12,7 +13,7 @@ import ./white { White }
 type Encoding = linear | curved(Transfer) | perceptual(Model)
 
 // Says what a colour's three coordinates mean.
-pub type Space { basis: Basis, encoding: Encoding }
+pub type Space { basis: Basis, encoding: Encoding, form: Form = :rectangular }
 
 pub fn Space.xyz(white: White) -> Space { Space { basis: white.basis, encoding: :linear } }
 
@@ -24,15 +25,30 @@ pub fn Space.rgb(profile: Profile) -> Space {
   Space { basis: profile.basis, encoding: :curved(profile.transfer) }
 }
 
+pub fn Space.hsl(profile: Profile) -> Space { Space { ..Space.rgb(profile), form: :hsl } }
+
+pub fn Space.hsv(profile: Profile) -> Space { Space { ..Space.rgb(profile), form: :hsv } }
+
 // Lightness, a and b.
 pub fn Space.lab(perceptual: Perceptual) -> Space {
   Space { basis: perceptual.basis(), encoding: :perceptual(perceptual.model()) }
 }
 
+// Lightness, chroma and hue.
+pub fn Space.lch(perceptual: Perceptual) -> Space {
+  Space { ..Space.lab(perceptual), form: :polar }
+}
+
 // Undoes only the layers in which the two spaces differ, so that what they share adds no rounding.
 internal fn convert(from: Space, to: Space, coordinates: Triple) -> Triple {
   if from == to { return coordinates }
-  to.encoding.encode(from.basis.change(to.basis, from.encoding.decode(coordinates)))
+
+  var values = from.form.to_rectangular(coordinates)
+  if from.encoding != to.encoding or from.basis != to.basis {
+    values = to.encoding.encode(from.basis.change(to.basis, from.encoding.decode(values)))
+  }
+
+  to.form.from_rectangular(values)
 }
 
 fn Encoding.decode(self, coordinates: Triple) -> Triple {

@@ -1,0 +1,105 @@
+// Cylindrical coordinates. Hues are in degrees, and come out from 0 up to but not including 360.
+
+import arrays
+import ./matrix { Triple }
+
+// polar is lightness, chroma and hue, around a perceptual space. hsl and hsv are around RGB, and
+// begin with the hue. Each has its chroma or saturation in the middle.
+internal type Form = rectangular | polar | hsl | hsv
+
+// A colour whose chroma is within this fraction of its lightness is a grey with rounding errors. It
+// gets a chroma and a hue of zero, and not whatever the errors would suggest.
+const grey_tolerance = 1e-12
+
+internal fn Form.from_rectangular(self, c: Triple) -> Triple {
+  match self {
+    :rectangular => c
+    :polar => to_polar(c)
+    :hsl => to_hsl(c)
+    :hsv => to_hsv(c)
+  }
+}
+
+internal fn Form.to_rectangular(self, c: Triple) -> Triple {
+  match self {
+    :rectangular => c
+    :polar => from_polar(c)
+    :hsl => from_hsl(c)
+    :hsv => from_hsv(c)
+  }
+}
+
+fn is_negligible(chroma: F64, lightness: F64) -> Bool {
+  chroma.is_finite() and chroma <= grey_tolerance * lightness.abs()
+}
+
+fn to_polar(lab: Triple) -> Triple {
+  [lightness, a, b] = lab
+  chroma = a.hypot(b)
+  if is_negligible(chroma, lightness) { return [lightness, 0.0, 0.0] }
+  [lightness, chroma, b.atan2(a).to_degrees().floor_mod(360.0)]
+}
+
+fn from_polar(lch: Triple) -> Triple {
+  [lightness, chroma, hue] = lch
+  angle = hue.floor_mod(360.0).to_radians()
+  [lightness, chroma * angle.cos(), chroma * angle.sin()]
+}
+
+// What HSL and HSV both say about an RGB colour: its hue, its highest channel, and how far below
+// that its lowest channel is.
+data Hexcone { hue: F64, highest: F64, chroma: F64 }
+
+fn Hexcone.of(rgb: Triple) -> Hexcone {
+  [red, green, blue] = rgb
+  highest = max(red, max(green, blue))
+  chroma = highest - min(red, min(green, blue))
+  if is_negligible(chroma, highest) { return Hexcone { hue: 0.0, highest, chroma: 0.0 } }
+
+  sixths = if highest == red {
+    (green - blue) / chroma
+  } else if highest == green {
+    2.0 + (blue - red) / chroma
+  } else {
+    4.0 + (red - green) / chroma
+  }
+
+  Hexcone { hue: (sixths * 60.0).floor_mod(360.0), highest, chroma }
+}
+
+// A channel is highest within 60 degrees of its own hue, and lowest from 120 degrees away.
+fn Hexcone.to_rgb(self) -> Triple {
+  hue = @hue.floor_mod(360.0)
+  degrees_away = [min(hue, 360.0 - hue), (hue - 120.0).abs(), (hue - 240.0).abs()]
+  arrays.map(degrees_away, away => @highest - @chroma * (away / 60.0 - 1.0).clamp(0.0, 1.0))
+}
+
+// The chroma as a fraction of the most that there's room for. A colour outside the gamut may have
+// chroma where there's room for none, and its saturation is then infinite.
+fn Hexcone.saturation(self, room: F64) -> F64 {
+  if @chroma == 0.0 { 0.0 } else { @chroma / room }
+}
+
+fn hsl_room(lightness: F64) -> F64 { 2.0 * min(lightness, 1.0 - lightness) }
+
+fn to_hsl(rgb: Triple) -> Triple {
+  cone = Hexcone.of(rgb)
+  lightness = cone.highest - cone.chroma / 2.0
+  [cone.hue, cone.saturation(hsl_room(lightness)), lightness]
+}
+
+fn from_hsl(hsl: Triple) -> Triple {
+  [hue, saturation, lightness] = hsl
+  chroma = saturation * hsl_room(lightness)
+  Hexcone { hue, highest: lightness + chroma / 2.0, chroma }.to_rgb()
+}
+
+fn to_hsv(rgb: Triple) -> Triple {
+  cone = Hexcone.of(rgb)
+  [cone.hue, cone.saturation(cone.highest), cone.highest]
+}
+
+fn from_hsv(hsv: Triple) -> Triple {
+  [hue, saturation, value] = hsv
+  Hexcone { hue, highest: value, chroma: saturation * value }.to_rgb()
+}

@@ -1,0 +1,74 @@
+import colourspace { Colour, D50, DisplayP3, Hsl, Hsv, Lch, Oklab, Oklch, ProPhoto, Rgb, Srgb }
+import ./helpers { Aces, Tungsten, error }
+
+test "the polar forms give the published values" {
+  expect error(Rgb<Srgb>(1, 0, 0).to<Oklch>(), [0.62796, 0.25768, 29.23388]) < 1e-5
+  expect error(Rgb<Srgb>(0, 0, 1).to<Oklch>(), [0.45201, 0.31321, 264.05202]) < 1e-5
+  expect error(Rgb<Srgb>(1, 0, 0).to<Lch<D50>>(), [54.29, 106.84, 40.86]) < 0.01
+}
+
+test "HSL and HSV give the usual values in each sixth of the circle" {
+  (rgb, hue) = each(
+    ([0.75, 0.375, 0.25], 15.0),
+    ([0.625, 0.75, 0.25], 75.0),
+    ([0.25, 0.75, 0.375], 135.0),
+    ([0.25, 0.625, 0.75], 195.0),
+    ([0.375, 0.25, 0.75], 255.0),
+    ([0.75, 0.25, 0.625], 315.0),
+  )
+
+  colour = Rgb<Srgb>.from_coordinates(rgb)
+  expect colour.to<Hsl<Srgb>>() == Hsl(hue, 0.5, 0.5)
+  expect colour.to<Hsv<Srgb>>() == Hsv(hue, 2.0 / 3.0, 0.75)
+  expect Hsl<Srgb>(hue, 0.5, 0.5).to<Rgb<Srgb>>() == colour
+  expect Hsv<Srgb>(hue, 2.0 / 3.0, 0.75).to<Rgb<Srgb>>() == colour
+}
+
+test "HSL's saturation is relative to the room that's left near black and white" {
+  expect Rgb<Srgb>(0.25, 0, 0).to<Hsl<Srgb>>() == Hsl(0, 1, 0.125)
+  expect Rgb<Srgb>(1, 0.75, 0.75).to<Hsl<Srgb>>() == Hsl(0, 1, 0.875)
+}
+
+test "a hue may be any angle" {
+  hue = 30.0 + 360.0 * each(-1.0, 1.0, 1e12)
+  expect Oklch(0.5, 0.1, hue).to<Oklab>() == Oklch(0.5, 0.1, 30).to<Oklab>()
+  expect Hsl<Srgb>(hue, 1, 0.5).to<Rgb<Srgb>>() == Rgb(1, 0.5, 0)
+}
+
+test "a hue just short of a full turn doesn't round up to 360" {
+  expect Oklab(0.5, 0.1, -1e-20).to<Oklch>().hue == 0.0
+  expect Rgb<Srgb>(1, 0, 1e-20).to<Hsv<Srgb>>().hue == 0.0
+}
+
+// Converting to the same type changes nothing, not even a grey's hue, so Oklch is reached by Oklab.
+fn is_grey_everywhere(grey: any Colour) -> Bool {
+  grey.to<Oklab>().to<Oklch>() is Oklch { chroma, hue, .. }
+    and chroma == 0.0
+    and hue == 0.0
+    and grey.to<Lch<D50>>().chroma == 0.0
+    and grey.to<Lch<Tungsten>>().chroma == 0.0
+    and grey.to<Hsl<DisplayP3>>().saturation == 0.0
+    and grey.to<Hsl<DisplayP3>>().hue == 0.0
+    and grey.to<Hsv<Aces>>().saturation == 0.0
+}
+
+test "a grey is grey in every space and under every white" {
+  for step in 0..=255 {
+    level = F64(step) / 255.0
+    expect is_grey_everywhere(Rgb<Srgb>(level, level, level))
+    expect is_grey_everywhere(Hsl<ProPhoto>(123, 0, level))
+    expect is_grey_everywhere(Oklch(level, 0, 123))
+    expect is_grey_everywhere(Lch<Tungsten>(level * 100.0, 0, 123))
+  }
+}
+
+test "HSL and HSV don't clip a colour that's outside the gamut" {
+  colour = each<Rgb<Srgb>>(Rgb(1.25, -0.25, 0), Rgb(2, 1.5, 1), Rgb(-0.5, -0.25, -1))
+  expect error(colour.to<Hsl<Srgb>>().to<Rgb<Srgb>>(), colour.coordinates()) < 1e-15
+  expect error(colour.to<Hsv<Srgb>>().to<Rgb<Srgb>>(), colour.coordinates()) < 1e-15
+}
+
+test "chroma where HSL or HSV has room for none is an infinite saturation, and not lost" {
+  expect Rgb<Srgb>(1.25, 0.75, 1).to<Hsl<Srgb>>().saturation == F64.infinity()
+  expect Rgb<Srgb>(0, -0.25, 0).to<Hsv<Srgb>>().saturation == F64.infinity()
+}
