@@ -1,4 +1,5 @@
 import colourspace { Colour, Illuminant, Primaries, Profile, RgbSpace, Transfer, White }
+import random
 
 // A white of the user's own: CIE illuminant A, a tungsten lamp.
 pub data Tungsten {}
@@ -20,4 +21,11 @@ Aces is RgbSpace {
 pub fn error(colour: any Colour, expected: [F64; 3]) -> F64 {
   [a, b, c] = colour.coordinates()
   max((a - expected[0]).abs(), max((b - expected[1]).abs(), (c - expected[2]).abs()))
+}
+
+// The angle between two hues, from 0 to 180 degrees.
+pub fn hue_gap(a: F64, b: F64) -> F64 { ((a - b + 180.0).floor_mod(360.0) - 180.0).abs() }
+
+pub fn between(edit rng: random.Rng, low: F64, high: F64) -> F64 {
+  low + (high - low) * rng.float()
 }
