@@ -2,8 +2,9 @@
 
 pub module
 
-part types/cylinders, types/lab, types/rgb, types/xyz
+part types/cylinders, types/lab, types/pixels, types/rgb, types/xyz
 
+import arrays
 import ./perceptual
 import ./profile
 import ./space { convert }
