@@ -5,6 +5,7 @@ pub module
 part types/cylinders, types/lab, types/pixels, types/rgb, types/xyz
 
 import arrays
+import ./gamut
 import ./perceptual
 import ./profile
 import ./space { convert }
@@ -17,6 +18,7 @@ pub type Chromaticity = white.Chromaticity
 pub type InvalidPrimaries = profile.InvalidPrimaries
 pub type InvalidTransfer = transfer.InvalidTransfer
 pub type InvalidWhite = white.InvalidWhite
+pub type NotFinite = gamut.NotFinite
 pub type Perceptual = perceptual.Perceptual
 pub type Primaries = profile.Primaries
 pub type Profile = profile.Profile
@@ -35,4 +37,17 @@ pub trait Colour: Plain {
 // clipped, so the result may be outside its usual range.
 pub fn Colour.to<Target: Colour>(self) -> Target {
   Target.from_coordinates(convert(Self.space, Target.space, @coordinates()))
+}
+
+// Whether the space S can show this colour. A rounding error of 1e-12 in linear light is allowed
+// for, so that a colour on the gamut's surface is still inside after a conversion.
+pub fn Colour.is_inside<S: RgbSpace>(self) -> Bool {
+  gamut.is_inside(S.profile, Self.space, @coordinates())
+}
+
+// Converts to Rgb<S>, and brings the colour into that gamut if it's outside. It keeps its hue and
+// lightness in the space `holding`, and gets the most chroma that fits. A colour that's as light as
+// white becomes white, and one that's as dark as black becomes black.
+pub fn Colour.fit<S: RgbSpace>(self, holding: Perceptual = :oklab) -> Rgb<S> fails NotFinite {
+  Rgb<S>.from_coordinates(gamut.fit(S.profile, Self.space, @coordinates(), holding))
 }

@@ -8,6 +8,9 @@ internal data Matrix { rows: [Triple; 3] }
 
 internal fn dot(a: Triple, b: Triple) -> F64 { a[0] * b[0] + a[1] * b[1] + a[2] * b[2] }
 
+// The size of the largest coordinate.
+internal fn magnitude(v: Triple) -> F64 { max(v[0].abs(), max(v[1].abs(), v[2].abs())) }
+
 fn cross(a: Triple, b: Triple) -> Triple {
   [a[1] * b[2] - a[2] * b[1], a[2] * b[0] - a[0] * b[2], a[0] * b[1] - a[1] * b[0]]
 }
@@ -40,6 +43,5 @@ internal fn Matrix.inverse(self) -> Matrix {
 
 // The most that the matrix can stretch a triple, going by its largest coordinate.
 internal fn Matrix.norm(self) -> F64 {
-  [a, b, c] = arrays.map(@rows, row => row[0].abs() + row[1].abs() + row[2].abs())
-  max(a, max(b, c))
+  magnitude(arrays.map(@rows, row => row[0].abs() + row[1].abs() + row[2].abs()))
 }

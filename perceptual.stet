@@ -3,14 +3,18 @@
 
 import arrays
 import ./basis { Basis }
-import ./matrix { Matrix, Triple }
+import ./cubic { Cubic }
+import ./matrix { Matrix, Triple, magnitude }
 import ./white { White }
 
 // A choice of perceptual space.
 pub type Perceptual = oklab | cielab(White)
 
 // The formula of a perceptual space, which is the same whatever its white.
-internal type Model = oklab | cielab
+internal table Model | white_lightness: F64 {
+  oklab              | 1.0
+  cielab             | 100.0
+}
 
 // Oklab's matrices are those of CSS Color 4, which take the hub's white to exactly (1, 0, 0).
 const xyz_to_cones = Matrix {
@@ -89,3 +93,42 @@ fn cielab_signal(response: F64) -> F64 {
 }
 
 fn cube(x: F64) -> F64 { x * x * x }
+
+// The colours of one lightness and hue. At a distance d from grey, the responses are grey + d *
+// step.
+internal type Ray { model: Model, grey: Triple, step: Triple, internal readonly length: F64 }
+
+// The ray that ends at this colour. Distances are in responses, so both models have the same scale.
+internal fn Model.ray_to(self, lab: Triple) -> Ray {
+  offset = @responses([0.0, lab[1], lab[2]])
+  length = magnitude(offset)
+  step = arrays.map(offset, response => response / length)
+  Ray { model: self, grey: @responses([lab[0], 0.0, 0.0]), step, length }
+}
+
+// Gives the linear signals as cubics in the distance, and the distance from which those hold, up to
+// `far`. That's the whole ray in Oklab, but in CIELAB it stops where a response passes the knee.
+internal fn Ray.piece_before(self, far: F64) -> (F64, [Cubic; 3]) {
+  match @model {
+    :oklab => (0.0, arrays.map([0, 1, 2], i => Cubic.cubed(@grey[i], @step[i])))
+    :cielab => {
+      var near = 0.0
+      for i in 0..3 {
+        knee = (cielab_knee - @grey[i]) / @step[i]
+        if near < knee < far { near = knee }
+      }
+
+      middle = near + (far - near) / 2.0
+      (near, arrays.map([0, 1, 2], i => cielab_piece(@grey[i], @step[i], middle)))
+    }
+  }
+}
+
+// cielab_signal(start + d * step), for the d that are on the same side of the knee as `around`.
+fn cielab_piece(start: F64, step: F64, around: F64) -> Cubic {
+  if start + around * step <= cielab_knee {
+    Cubic { constant: start, linear: step } / cielab_slope
+  } else {
+    Cubic.cubed(start + cielab_offset, step)
+  }
+}

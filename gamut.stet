@@ -1,0 +1,104 @@
+// Gamut mapping, which keeps a colour's lightness and hue and gives up as little chroma as it can.
+//
+// The colours of one lightness and hue lie on a ray from the grey axis. The ray may leave the gamut
+// and enter it again, as it does near sRGB's blue in Oklab and near its yellow in CIELAB, so a
+// bisection could stop at the wrong edge. But along the ray each linear channel is a cubic, and so
+// the search can jump inward from one crossing to the next until all three channels are in range.
+
+import arrays
+import ./cubic { Cubic }
+import ./matrix { Triple, magnitude }
+import ./perceptual { Perceptual }
+import ./profile { Profile }
+import ./space { Space, convert }
+
+// Light that's outside by no more than this fraction of its brightest channel is on the gamut's
+// surface, with rounding errors.
+const surface_tolerance = 1e-12
+
+// Each of three channels crosses each of its two limits at most three times.
+const max_crossings = 18
+
+// Each of three signals passes CIELAB's knee at most once.
+const max_pieces = 4
+
+pub data NotFinite {}
+
+NotFinite is Shown {
+  fn text(self) -> Text { "a number is NaN or infinite, or so large that it overflows" }
+}
+
+internal fn is_inside(profile: Profile, from: Space, coordinates: Triple) -> Bool {
+  is_in_range(convert(from, Space.linear_rgb(profile), coordinates))
+}
+
+// Returns the profile's encoded channels.
+internal fn fit(profile: Profile, from: Space, coordinates: Triple, holding: Perceptual) -> Triple
+    fails NotFinite {
+  channels = convert(from, Space.rgb(profile), coordinates)
+  if channels.all(channel => 0.0 <= channel <= 1.0) { return channels }
+  if is_inside(profile, from, coordinates) { return trimmed(channels) }
+
+  lab = convert(from, Space.lab(holding), coordinates)
+  if not lab.all(value => value.is_finite()) { fail NotFinite {} }
+  if lab[0] >= holding.model().white_lightness { return [1.0, 1.0, 1.0] }
+  if lab[0] <= 0.0 { return [0.0, 0.0, 0.0] }
+
+  light = most_chromatic_inside(profile, holding, lab)
+  trimmed(arrays.map(light, channel => profile.transfer.encode(channel)))
+}
+
+// Removes the rounding errors from a colour that's on the gamut's surface.
+fn trimmed(channels: Triple) -> Triple {
+  arrays.map(channels, channel => channel.max_ignoring_nan(0.0).min_ignoring_nan(1.0))
+}
+
+// Searches between a colour and the grey of its lightness, and returns linear channels.
+fn most_chromatic_inside(profile: Profile, perceptual: Perceptual, lab: Triple) -> Triple {
+  to_channels = profile.basis.from_hub.after(perceptual.basis().to_hub)
+  ray = perceptual.model().ray_to(lab)
+
+  var far = ray.length
+  for _ in 0..max_pieces {
+    (near, signals) = ray.piece_before(far)
+    channels = arrays.map(
+      to_channels.rows,
+      row => signals[0] * row[0] + signals[1] * row[1] + signals[2] * row[2],
+    )
+    if last_in_range(channels, near, far) is some(light) { return light }
+    if near == 0.0 { break }
+    far = near
+  }
+
+  // The ray starts at a grey, which is inside every gamut.
+  convert(Space.lab(perceptual), Space.linear_rgb(profile), [lab[0], 0.0, 0.0])
+}
+
+// The channels' values at the farthest point from `near` to `far` where all of them are in range.
+fn last_in_range(channels: [Cubic; 3], near: F64, far: F64) -> Triple? {
+  var distance = far
+  for _ in 0..=max_crossings {
+    light = arrays.map(channels, channel => channel.at(distance))
+    stray = stray_channel(light) else return light
+    excess = if light[stray] < 0.0 {
+      -channels[stray]
+    } else {
+      channels[stray] - Cubic { constant: 1.0 }
+    }
+
+    distance = try excess.last_zero(near, distance)
+  }
+
+  none
+}
+
+fn is_in_range(light: Triple) -> Bool { stray_channel(light) is none }
+
+// The position of a linear channel that's out of range, if any is.
+fn stray_channel(light: Triple) -> Int? {
+  claim if result is some(at) { 0 <= at < 3 }
+
+  // Far outside, a slack that grows with the channels keeps the search from stalling on rounding.
+  slack = surface_tolerance * magnitude(light)
+  light.find_where(channel => not (channel.is_finite() and -slack <= channel <= 1.0 + slack))
+}
