@@ -2,9 +2,10 @@
 
 pub module
 
-part types/cylinders, types/lab, types/pixels, types/rgb, types/xyz
+part types/cylinders, types/gradient, types/lab, types/pixels, types/rgb, types/xyz
 
 import arrays
+import ./blend { Blend, mix }
 import ./gamut
 import ./perceptual
 import ./profile
@@ -15,6 +16,7 @@ import ./white
 must not panic
 
 pub type Chromaticity = white.Chromaticity
+pub type HuePath = blend.HuePath
 pub type InvalidPrimaries = profile.InvalidPrimaries
 pub type InvalidTransfer = transfer.InvalidTransfer
 pub type InvalidWhite = white.InvalidWhite

@@ -29,6 +29,21 @@ internal fn Form.to_rectangular(self, c: Triple) -> Triple {
   }
 }
 
+internal fn Form.hue_position(self) -> Int? {
+  claim if result is some(position) { 0 <= position < 3 }
+
+  match self {
+    :rectangular => none
+    :polar => 2
+    :hsl | :hsv => 0
+  }
+}
+
+// Whether a cylindrical colour's hue makes no difference, as with HSL's white at any saturation.
+internal fn Form.is_grey(self, c: Triple) -> Bool {
+  @from_rectangular(@to_rectangular(c))[1] == 0.0
+}
+
 fn is_negligible(chroma: F64, lightness: F64) -> Bool {
   chroma.is_finite() and chroma <= grey_tolerance * lightness.abs()
 }

@@ -13,7 +13,7 @@ import ./white { White }
 type Encoding = linear | curved(Transfer) | perceptual(Model)
 
 // Says what a colour's three coordinates mean.
-pub type Space { basis: Basis, encoding: Encoding, form: Form = :rectangular }
+pub type Space { basis: Basis, encoding: Encoding, internal readonly form: Form = :rectangular }
 
 pub fn Space.xyz(white: White) -> Space { Space { basis: white.basis, encoding: :linear } }
 

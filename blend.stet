@@ -1,0 +1,61 @@
+// A straight path between two colours in one space.
+
+import arrays
+import ./form { Form }
+import ./matrix { Triple }
+
+// Which way a gradient goes round the hue circle. Between opposite hues, `shorter` increases and
+// `longer` decreases. Between equal ones, only `longer` makes a full turn.
+pub type HuePath = shorter | longer | increasing | decreasing
+
+// Hues that are within this many degrees of equal, or of opposite, count as exactly so. Otherwise
+// rounding would decide whether a gradient from red to dark red goes through the whole rainbow.
+const hue_tolerance = 1e-6
+
+internal type Blend { from: Triple, to: Triple }
+
+internal fn Blend.new(form: Form, from: Triple, to: Triple, path: HuePath) -> Blend {
+  var blend = Blend { from, to }
+  hue = form.hue_position() else return blend
+
+  // A grey has no hue of its own, so it takes that of the other end.
+  if form.is_grey(from) {
+    blend.from[hue] = to[hue]
+  } else if form.is_grey(to) {
+    blend.to[hue] = from[hue]
+  } else {
+    blend.from[hue] = from[hue].floor_mod(360.0)
+    blend.to[hue] = blend.from[hue] + path.turn(to[hue].floor_mod(360.0) - blend.from[hue])
+  }
+
+  blend
+}
+
+// The coordinates at a share of the way along, from 0 to 1.
+internal fn Blend.at(self, form: Form, share: F64) -> Triple {
+  var mixed = arrays.map([0, 1, 2], i => mix(@from[i], @to[i], share))
+  if form.hue_position() is some(hue) { mixed[hue] = mixed[hue].floor_mod(360.0) }
+  mixed
+}
+
+// The limits stop rounding from going past an end, which could be the edge of a gamut.
+internal fn mix(from: F64, to: F64, share: F64) -> F64 {
+  (from * (1.0 - share) + to * share).clamp(min(from, to), max(from, to))
+}
+
+// The signed angle to turn through, in order to change a hue by `difference`.
+fn HuePath.turn(self, difference: F64) -> F64 {
+  up = difference.floor_mod(360.0)
+  down = up - 360.0
+  if min(up, -down) <= hue_tolerance {
+    return if self is :longer { 360.0 } else { 0.0 }
+  }
+
+  is_up_shorter = up <= 180.0 + hue_tolerance
+  match self {
+    :shorter => if is_up_shorter { up } else { down }
+    :longer => if is_up_shorter { down } else { up }
+    :increasing => up
+    :decreasing => down
+  }
+}

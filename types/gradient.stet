@@ -1,0 +1,91 @@
+// Gradients, which take and give colours of one type, and mix them in any space.
+
+part of colourspace
+
+// A colour, and where a gradient has it. The position is in any unit, such as a chart's own.
+pub data Stop<C: Colour> { position: F64, colour: C }
+
+pub type InvalidGradient = too_few_stops | bad_positions | not_finite
+
+InvalidGradient is Shown {
+  fn text(self) -> Text {
+    match self {
+      :too_few_stops => "a gradient needs at least two colours"
+      :bad_positions => "the positions must be in order, and span a finite length above zero"
+      :not_finite => "a colour is NaN or infinite in the space that it would be mixed in"
+    }
+  }
+}
+
+// Each blend leads from the stop at its index to the next one.
+pub type Gradient<C: Colour> {
+  pub readonly stops: List<Stop<C>>,
+  space: Space,
+  blends: List<Blend>,
+} where stops.size >= 2, blends.size == stops.size - 1
+
+// Spreads the colours evenly over the positions from 0 to 1. They're mixed in the space `through`,
+// such as `Oklab.space`, and `hue` only matters if that has a hue.
+pub fn Gradient.new(colours: [C], through: Space, hue: HuePath = :shorter) -> Gradient<C>
+    fails InvalidGradient {
+  last = F64(colours.size - 1)
+  stops = List.filled_by(colours.size, i => Stop { position: F64(i) / last, colour: colours[i] })
+  Gradient.with_stops(stops, through, hue)
+}
+
+// Stops may share a position, which makes a hard edge.
+pub fn Gradient.with_stops(stops: [Stop<C>], through: Space, hue: HuePath = :shorter) -> Gradient<C>
+    fails InvalidGradient {
+  if stops.size < 2 { fail :too_few_stops }
+  span = stops[stops.size - 1].position - stops[0].position
+  if not (span > 0.0 and span.is_finite()) { fail :bad_positions }
+  for i in 1..stops.size {
+    if not (stops[i - 1].position <= stops[i].position) { fail :bad_positions }
+  }
+
+  points = stops.map(stop => convert(C.space, through, stop.colour.coordinates()))
+  if not points.all(point => point.all(value => value.is_finite())) { fail :not_finite }
+
+  blends =
+    List.filled_by(points.size - 1, i => Blend.new(through.form, points[i], points[i + 1], hue))
+  Gradient { stops: copy stops, space: through, blends }
+}
+
+// The colour at a position. Beyond either end it's that end's colour, and at a hard edge in between
+// it's the later one. A mixed colour may be outside the gamut, even if the stops are inside.
+pub fn Gradient.at(self, position: F64) -> C fails NotFinite {
+  if position.is_nan() { fail NotFinite {} }
+  @colour_at(position)
+}
+
+// Colours at evenly spaced positions, from the first stop's to the last's. A count of 1 gives just
+// the first.
+pub fn Gradient.samples(self, count: Size) -> List<C> {
+  @spread(count, share => mix(@first().position, @last().position, share))
+}
+
+fn Gradient.first(self) -> Stop<C> { @stops[0] }
+
+fn Gradient.last(self) -> Stop<C> { @stops[@stops.size - 1] }
+
+// The two end colours, and between them those at the positions for evenly spaced shares of 1.
+fn Gradient.spread(self, count: Size, position_of: fn(F64) -> F64) -> List<C> {
+  List.filled_by(count, i => {
+    if i == 0 { return @first().colour }
+    if i == count - 1 { return @last().colour }
+    @colour_at(position_of(F64(i) / F64(count - 1)))
+  })
+}
+
+fn Gradient.colour_at(self, position: F64) -> C {
+  if position <= @first().position { return @first().colour }
+  if position >= @last().position { return @last().colour }
+
+  // The inner stops that have been reached each end one blend.
+  index = @stops[1..@stops.size - 1].partition_point(stop => stop.position <= position)
+  from = @stops[index]
+  if position == from.position { return from.colour }
+
+  share = (position - from.position) / (@stops[index + 1].position - from.position)
+  C.from_coordinates(convert(@space, C.space, @blends[index].at(@space.form, share)))
+}
