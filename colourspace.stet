@@ -2,7 +2,7 @@
 
 pub module
 
-part types/cylinders, types/gradient, types/lab, types/pixels, types/rgb, types/xyz
+part types/cylinders, types/even, types/gradient, types/lab, types/pixels, types/rgb, types/xyz
 
 import arrays
 import ./blend { Blend, mix }

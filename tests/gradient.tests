@@ -114,3 +114,51 @@ test "positions must be in order, and span a finite length" {
   positions = each([0.0, 2.0, 1.0], [1.0, 1.0, 1.0], [0.0, F64.nan(), 1.0], [-1e308, 0.0, 1e308])
   expect placed(positions) fails :bad_positions
 }
+
+// The largest step between neighbours, as a multiple of the smallest.
+fn unevenness<C: Colour>(colours: [C]) -> F64 {
+  steps = List
+    .filled_by(colours.size - 1, i => colours[i].distance(colours[i + 1]))
+    .sorted_by(step => step)
+  steps[steps.size - 1] / steps[0]
+}
+
+test "even samples are within 1% of even, in any space and even from black" {
+  to = each(white, Rgb<Srgb>(1, 0.8, 0.2))
+  from = each(black, Rgb<Srgb>(0.1, 0.1, 0.5))
+  for space in [LinearRgb<Srgb>.space, Rgb<Srgb>.space, Oklab.space, Oklch.space, Lch<D50>.space] {
+    for count in [32, 256] {
+      samples = Gradient.new([from, to], space).even_samples(count)
+      expect samples.size == count and samples.first() == from and samples.last() == to
+      expect unevenness(samples) < 1.01
+    }
+  }
+}
+
+test "even samples make up for stops that are badly spread" {
+  greys = [Oklab(0.1, 0, 0), Oklab(0.2, 0, 0), Oklab(0.2, 0, 0), Oklab(0.9, 0, 0)]
+  gradient = Gradient.new(greys, Oklab.space)
+  expect unevenness(gradient.samples(9)) > 10.0
+  for i, sample in gradient.even_samples(9) {
+    expect error(sample, [0.1 * F64(i + 1), 0.0, 0.0]) < 1e-4
+  }
+}
+
+test "a hard edge takes up none of the even samples" {
+  stops = [(0.0, 0.0), (1.0, 0.1), (1.0, 0.8), (2.0, 1.0)].map(((position, lightness)) => Stop {
+    position,
+    colour: Oklab(lightness, 0, 0),
+  })
+
+  samples = Gradient.with_stops(stops, Oklab.space).even_samples(5)
+  expect samples.map(sample => sample.lightness.round_to(4)) == [0.0, 0.075, 0.85, 0.925, 1.0]
+}
+
+test "a gradient of one colour has even samples too" {
+  expect Gradient.new([black, black], Oklch.space).even_samples(3) == [black, black, black]
+}
+
+test "a gradient that's too long to measure is refused" {
+  gradient = Gradient.new([black, Rgb<Srgb>(1e300, 0, 0)], Rgb<Srgb>.space)
+  expect gradient.even_samples(3) fails NotFinite {}
+}
