@@ -2,7 +2,7 @@
 
 // The range of gammas, and of a toe's slopes, over which round trips keep their tolerance. Real
 // spaces have gammas from 1 to 3, and slopes from 4 to 32.
-const min_gamma = 0.1
+const min_gamma = 1.0
 const max_gamma = 10.0
 const min_slope = 1e-3
 const max_slope = 1e6

@@ -39,6 +39,11 @@ test "parameters that make no usable curve are refused" {
   expect Transfer.new(2.4, each(-0.1, 1.5, F64.nan()), 0.04) fails :offset
 }
 
+// On the first of these curves, bright channels grew so large that HSL lost the dim ones.
+test "a gamma below 1 is refused, such as a PNG's that hasn't been inverted" {
+  expect Transfer.new(each(0.1157262391709083, 0.45455)) fails :gamma
+}
+
 test "an offset needs a toe, or black would give off light" {
   expect Transfer.new(2.4, 0.055, each(0.0, 1e-9, -0.04, 1.0, F64.nan())) fails :threshold
 }
