@@ -2,7 +2,14 @@
 
 pub module
 
-part types/cylinders, types/even, types/gradient, types/lab, types/pixels, types/rgb, types/xyz
+part types/cylinders
+part types/even
+part types/gradient
+part types/lab
+part types/pixels
+part types/rgb
+part types/run_time
+part types/xyz
 
 import arrays
 import ./blend { Blend, mix }

@@ -1,0 +1,77 @@
+import arrays
+import colourspace {
+  Colour, D50, D65, DisplayP3, Illuminant, Oklab, Oklch, Perceptual, Primaries, Profile, Rgb,
+  RgbSpace, Space, Srgb, Transfer, White, Xyz,
+}
+import random
+import ./helpers { Tungsten, between, error, hue_gap }
+
+test "a profile acts at run time as its type does" {
+  colour = Oklch(0.7, 0.35, 150)
+  channels = colour.to_space(Space.rgb(DisplayP3.profile))
+  expect channels == colour.to<Rgb<DisplayP3>>().coordinates()
+  expect error(Oklch.from_space(Space.rgb(DisplayP3.profile), channels), [0.7, 0.35, 150.0]) < 1e-12
+  expect colour.fit_profile(DisplayP3.profile) == colour.fit<DisplayP3>().coordinates()
+}
+
+test "white balance makes a lamp's orange white neutral, and can be undone" {
+  paper = Xyz<D65>(0.44757 / 0.40745, 1.0, 0.14498 / 0.40745).to<Rgb<Srgb>>()
+  balanced = paper.adapted(Tungsten.white, D65.white)
+  expect paper.red > 1.2 and error(balanced, [1.0, 1.0, 1.0]) < 1e-12
+  expect error(balanced.adapted(D65.white, Tungsten.white), paper.coordinates()) < 1e-12
+}
+
+fn any_point(edit rng: random.Rng) -> (F64, F64) {
+  (between(edit rng, -0.2, 1.0), between(edit rng, -0.2, 1.0))
+}
+
+// Draws parameters from far and wide, until it has some that are accepted.
+fn any_profile(edit rng: random.Rng) -> Profile {
+  loop {
+    (x, y) = any_point(edit rng)
+    white = White.new(x, y) catch _ { continue }
+    gamma = between(edit rng, 0.1, 10.0)
+    toe = if rng.below(2) == 0 { 0.0 } else { 1.0 }
+    transfer = Transfer.new(gamma, toe * rng.float(), toe * rng.float()) catch _ { continue }
+    primaries = Primaries(any_point(edit rng), any_point(edit rng), any_point(edit rng))
+    return Profile.new(primaries, white, transfer) catch _ { continue }
+  }
+}
+
+test "any profile that's accepted keeps round trips and greys" (seed: Int) {
+  var rng = random.new(seed)
+  profile = any_profile(edit rng)
+  light = arrays.map([0, 1, 2], _ => between(edit rng, -10.0, 10.0))
+  for space in [Space.rgb(profile), Space.hsl(profile), Space.lch(:cielab(profile.white))] {
+    back = Xyz<D65>.from_space(space, Xyz<D65>.from_coordinates(light).to_space(space))
+    expect error(back, light) <= 1e-9
+  }
+
+  expect error(Oklab.from_space(Space.rgb(profile), [1.0; 3]), [1.0, 0.0, 0.0]) < 1e-12
+  expect Oklch.from_space(Space.rgb(profile), [rng.float(); 3]).chroma == 0.0
+}
+
+test "mapping into any profile that's accepted keeps lightness and hue, and stops at the edge" (
+  seed: Int,
+) {
+  var rng = random.new(seed)
+  profile = any_profile(edit rng)
+  (holding, scale) = each<(Perceptual, F64)>((:oklab, 1.0), (:cielab(D50.white), 100.0))
+  polar = Space.lch(holding)
+  lch = [
+    between(edit rng, 0.01, 0.99) * scale,
+    between(edit rng, 0.01, 1.5) * scale,
+    between(edit rng, 0.0, 360.0),
+  ]
+
+  channels = Xyz<D65>.from_space(polar, lch).fit_profile(profile, holding)
+  [lightness, chroma, hue] = Xyz<D65>.from_space(Space.rgb(profile), channels).to_space(polar)
+  expect channels.all(channel => 0.0 <= channel <= 1.0)
+  expect lightness.is_near(lch[0], 1e-6)
+    and chroma <= lch[1] + 1e-6
+    and hue_gap(hue, lch[2]) <= 1e-6
+
+  is_at_edge =
+    channels.any(channel => profile.transfer.decode(channel) < 1e-9 or channel > 1.0 - 1e-9)
+  expect is_at_edge or chroma.is_near(lch[1], 1e-6)
+}
