@@ -82,6 +82,13 @@ test "a hue comes back within 1e-6 degrees, even with a chroma of only 0.0001" (
   }
 }
 
+// No real colour is like these. The cube root magnifies any rounding of a signal that's near zero.
+test "an imaginary colour that leaves one of Oklab's cones dark comes back within 1e-4" {
+  colour = each(Oklab(0.5, 0, 0.5 / 1.2914855480194092), Oklab(0.5, -0.5 / 0.3963377773761749, 0))
+  expect round_trips(colour).all(back => error(back, colour.coordinates()) <= 1e-4)
+  expect keeps_light<Oklab>(colour.to<Xyz<D65>>())
+}
+
 test "a NaN never turns into an ordinary colour" {
   nan = F64.nan()
   channels = each([nan, 0.5, 0.5], [0.5, nan, 0.5], [0.5, 0.5, nan])

@@ -1,6 +1,6 @@
 import arrays
 import colourspace {
-  Colour, D50, D65, DisplayP3, Illuminant, Oklab, Oklch, Perceptual, Primaries, Profile, Rgb,
+  Colour, D50, D65, DisplayP3, Illuminant, Lch, Oklab, Oklch, Perceptual, Primaries, Profile, Rgb,
   RgbSpace, Space, Srgb, Transfer, White, Xyz,
 }
 import random
@@ -64,7 +64,11 @@ test "mapping into any profile that's accepted keeps lightness and hue, and stop
     between(edit rng, 0.0, 360.0),
   ]
 
-  channels = Xyz<D65>.from_space(polar, lch).fit_profile(profile, holding)
+  channels = match holding {
+    :oklab => Oklch.from_coordinates(lch).fit_profile(profile, holding)
+    :cielab(_) => Lch<D50>.from_coordinates(lch).fit_profile(profile, holding)
+  }
+
   [lightness, chroma, hue] = Xyz<D65>.from_space(Space.rgb(profile), channels).to_space(polar)
   expect channels.all(channel => 0.0 <= channel <= 1.0)
   expect lightness.is_near(lch[0], 1e-6)
