@@ -11,6 +11,8 @@ internal type Basis { internal readonly to_hub: Matrix, internal readonly from_h
 
 // Returns none if the matrix is singular, or nearly so.
 internal fn Basis.of(to_hub: Matrix) -> Basis? {
+  claim if result is some(basis) { basis == basis }
+
   from_hub = to_hub.inverse()
   if to_hub.norm() * from_hub.norm() <= max_condition { Basis { to_hub, from_hub } } else { none }
 }

@@ -58,5 +58,10 @@ pub fn Colour.is_inside<S: RgbSpace>(self) -> Bool {
 // lightness in the space `holding`, and gets the most chroma that fits. A colour that's as light as
 // white becomes white, and one that's as dark as black becomes black.
 pub fn Colour.fit<S: RgbSpace>(self, holding: Perceptual = :oklab) -> Rgb<S> fails NotFinite {
+  spec converted = @to<Rgb<S>>()
+
+  claim if succeeds { result.is_within(0.0, 1.0) }
+  claim if converted.is_within(0.0, 1.0) { succeeds and identical(result, converted) }
+
   Rgb<S>.from_coordinates(gamut.fit(S.profile, Self.space, @coordinates(), holding))
 }

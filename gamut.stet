@@ -32,9 +32,25 @@ internal fn is_inside(profile: Profile, from: Space, coordinates: Triple) -> Boo
   is_in_range(convert(from, Space.linear_rgb(profile), coordinates))
 }
 
+internal spec fn is_in_cube(channels: Triple) -> Bool {
+  0.0 <= channels[0] <= 1.0 and 0.0 <= channels[1] <= 1.0 and 0.0 <= channels[2] <= 1.0
+}
+
 // Returns the profile's encoded channels.
 internal fn fit(profile: Profile, from: Space, coordinates: Triple, holding: Perceptual) -> Triple
     fails NotFinite {
+  spec converted = convert(from, Space.rgb(profile), coordinates)
+  spec held = convert(from, Space.lab(holding), coordinates)
+  spec white = if holding is :oklab { 1.0 } else { 100.0 }
+
+  claim if succeeds { is_in_cube(result) }
+  claim if is_in_cube(converted) { succeeds and identical(result, converted) }
+  claim if held[0].is_finite() and held[1].is_finite() and held[2].is_finite() { succeeds }
+  claim if succeeds and not is_in_cube(converted) and not is_inside(profile, from, coordinates) {
+    (if held[0] >= white { result == [1.0, 1.0, 1.0] })
+      and (if held[0] <= 0.0 { result == [0.0, 0.0, 0.0] })
+  }
+
   channels = convert(from, Space.rgb(profile), coordinates)
   if channels.all(channel => 0.0 <= channel <= 1.0) { return channels }
   if is_inside(profile, from, coordinates) { return trimmed(channels) }

@@ -43,5 +43,13 @@ internal fn Matrix.inverse(self) -> Matrix {
 
 // The most that the matrix can stretch a triple, going by its largest coordinate.
 internal fn Matrix.norm(self) -> F64 {
-  magnitude(arrays.map(@rows, row => row[0].abs() + row[1].abs() + row[2].abs()))
+  claim result.is_nan() or self == self
+
+  magnitude([total_size(@rows[0]), total_size(@rows[1]), total_size(@rows[2])])
+}
+
+fn total_size(v: Triple) -> F64 {
+  claim result.is_nan() or v == v
+
+  v[0].abs() + v[1].abs() + v[2].abs()
 }

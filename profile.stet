@@ -35,6 +35,8 @@ pub type Profile {
   pub readonly transfer: Transfer,
   internal readonly basis: Basis,
 }
+  // The basis has no NaN, so a conversion can tell when a colour is already in this space.
+  claim @basis == @basis
 
 // The primaries may be imaginary, with a y of zero or less, as ACES's are.
 pub fn Profile.new(primaries: Primaries, white: White, transfer: Transfer) -> Profile

@@ -41,6 +41,8 @@ pub fn Space.lch(perceptual: Perceptual) -> Space {
 
 // Undoes only the layers in which the two spaces differ, so that what they share adds no rounding.
 internal fn convert(from: Space, to: Space, coordinates: Triple) -> Triple {
+  claim if from == to { identical(result, coordinates) }
+
   if from == to { return coordinates }
 
   var values = from.form.to_rectangular(coordinates)

@@ -27,6 +27,8 @@ pub type Transfer {
   pub readonly threshold: F64,
   slope: F64,
 }
+  // No field is NaN.
+  claim self == self
 
 // With only a gamma, this is a pure power curve. The threshold is an encoded value.
 //
@@ -37,18 +39,18 @@ pub fn Transfer.new(gamma: F64, offset: F64 = 0.0, threshold: F64 = 0.0) -> Tran
   if not (min_gamma <= gamma <= max_gamma) { fail :gamma }
   if not (0.0 <= offset <= 1.0) { fail :offset }
 
-  power = Transfer { gamma, offset, threshold, slope: 1.0 }
-  if offset == 0.0 and threshold == 0.0 { return power }
+  if offset == 0.0 and threshold == 0.0 { return Transfer { gamma, offset, threshold, slope: 1.0 } }
 
-  slope = threshold / power.decode_above_toe(threshold)
+  slope = threshold / power_law(gamma, offset, threshold)
   if not (0.0 < threshold < 1.0 and min_slope <= slope <= max_slope) { fail :threshold }
-  Transfer { ..power, slope }
+  Transfer { gamma, offset, threshold, slope }
 }
 
 // From an encoded value to linear light.
 pub fn Transfer.decode(self, encoded: F64) -> F64 {
   size = encoded.abs()
-  if size <= @threshold { encoded / @slope } else { @decode_above_toe(size).copysign(encoded) }
+  if size <= @threshold { return encoded / @slope }
+  power_law(@gamma, @offset, size).copysign(encoded)
 }
 
 // From linear light to an encoded value.
@@ -61,6 +63,6 @@ pub fn Transfer.encode(self, light: F64) -> F64 {
   (root + @offset * (root - 1.0)).copysign(light)
 }
 
-fn Transfer.decode_above_toe(self, encoded: F64) -> F64 {
-  ((encoded + @offset) / (1.0 + @offset)).pow(@gamma)
+fn power_law(gamma: F64, offset: F64, encoded: F64) -> F64 {
+  ((encoded + offset) / (1.0 + offset)).pow(gamma)
 }

@@ -9,6 +9,8 @@ const pieces_per_blend = 1024
 // its last, wherever its stops are and whichever space it mixes in. This suits a chart's scale. A
 // hard edge adds no length, so the step across one is larger than the rest.
 pub fn Gradient.even_samples(self, count: Size) -> List<C> fails NotFinite {
+  claim if succeeds { @is_spanned_by(result, count) }
+
   lengths = @running_lengths()
   total = lengths[lengths.size - 1]
   if not total.is_finite() { fail NotFinite {} }

@@ -23,11 +23,21 @@ pub type Gradient<C: Colour> {
   space: Space,
   blends: List<Blend>,
 } where stops.size >= 2, blends.size == stops.size - 1
+  claim @stops[0].position < @stops[@stops.size - 1].position
 
 // Spreads the colours evenly over the positions from 0 to 1. They're mixed in the space `through`,
 // such as `Oklab.space`, and `hue` only matters if that has a hue.
 pub fn Gradient.new(colours: [C], through: Space, hue: HuePath = :shorter) -> Gradient<C>
     fails InvalidGradient {
+  claim if succeeds {
+    identical(result.first().colour, colours[0])
+      and identical(result.last().colour, colours[colours.size - 1])
+  }
+
+  claim if succeeds {
+    result.first().position == 0.0 and result.last().position == 1.0
+  }
+
   last = F64(colours.size - 1)
   stops = List.filled_by(colours.size, i => Stop { position: F64(i) / last, colour: colours[i] })
   Gradient.with_stops(stops, through, hue)
@@ -36,6 +46,8 @@ pub fn Gradient.new(colours: [C], through: Space, hue: HuePath = :shorter) -> Gr
 // Stops may share a position, which makes a hard edge.
 pub fn Gradient.with_stops(stops: [Stop<C>], through: Space, hue: HuePath = :shorter) -> Gradient<C>
     fails InvalidGradient {
+  claim if succeeds { identical(result.stops, stops) }
+
   if stops.size < 2 { fail :too_few_stops }
   span = stops[stops.size - 1].position - stops[0].position
   if not (span > 0.0 and span.is_finite()) { fail :bad_positions }
@@ -54,6 +66,12 @@ pub fn Gradient.with_stops(stops: [Stop<C>], through: Space, hue: HuePath = :sho
 // The colour at a position. Beyond either end it's that end's colour, and at a hard edge in between
 // it's the later one. A mixed colour may be outside the gamut, even if the stops are inside.
 pub fn Gradient.at(self, position: F64) -> C fails NotFinite {
+  claim fails == position.is_nan()
+  claim if position <= @stops[0].position { succeeds and identical(result, @stops[0].colour) }
+  claim if position >= @stops[@stops.size - 1].position {
+    succeeds and identical(result, @stops[@stops.size - 1].colour)
+  }
+
   if position.is_nan() { fail NotFinite {} }
   @colour_at(position)
 }
@@ -61,7 +79,18 @@ pub fn Gradient.at(self, position: F64) -> C fails NotFinite {
 // Colours at evenly spaced positions, from the first stop's to the last's. A count of 1 gives just
 // the first.
 pub fn Gradient.samples(self, count: Size) -> List<C> {
+  claim @is_spanned_by(result, count)
+
   @spread(count, share => mix(@first().position, @last().position, share))
+}
+
+// There are `count` samples, and they begin and end on the gradient's end colours.
+pub spec fn Gradient.is_spanned_by(self, samples: [C], count: Int) -> Bool {
+  samples.size == count
+    and (if count >= 1 { identical(samples[0], @stops[0].colour) })
+    and (if count >= 2 {
+      identical(samples[count - 1], @stops[@stops.size - 1].colour)
+    })
 }
 
 fn Gradient.first(self) -> Stop<C> { @stops[0] }

@@ -21,12 +21,23 @@ pub fn Rgb.from_16_bit(pixel: [u16; 3]) -> Rgb<S> {
 // Rounds each channel to the nearest level. It fails, and doesn't clip, if that's not from 0
 // to 255.
 pub fn Rgb.to_8_bit(self) -> [u8; 3] fails OutOfGamut {
+  claim if @is_within(0.0, 1.0) { succeeds }
+  claim if succeeds { @is_within(-0.002, 1.002) }
+
   [u8(level(@red, 255)), u8(level(@green, 255)), u8(level(@blue, 255))]
 }
 
 // Like to_8_bit, with levels from 0 to 65535.
 pub fn Rgb.to_16_bit(self) -> [u16; 3] fails OutOfGamut {
+  claim if @is_within(0.0, 1.0) { succeeds }
+  claim if succeeds { @is_within(-0.000008, 1.000008) }
+
   [u16(level(@red, 65535)), u16(level(@green, 65535)), u16(level(@blue, 65535))]
+}
+
+// Whether every channel is from `low` to `high`.
+pub spec fn Rgb.is_within(self, low: F64, high: F64) -> Bool {
+  low <= @red <= high and low <= @green <= high and low <= @blue <= high
 }
 
 fn level(channel: F64, top: u16) -> Int fails OutOfGamut {

@@ -16,6 +16,10 @@ pub fn Colour.to_space(self, to: Space) -> [F64; 3] { convert(Self.space, to, @c
 // Like `fit`, for a profile. It returns the encoded channels, each from 0 to 1.
 pub fn Colour.fit_profile(self, target: Profile, holding: Perceptual = :oklab) -> [F64; 3]
     fails NotFinite {
+  claim if succeeds {
+    every channel in result { 0.0 <= channel <= 1.0 }
+  }
+
   gamut.fit(target, Self.space, @coordinates(), holding)
 }
 

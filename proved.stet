@@ -1,0 +1,48 @@
+// Laws about the package's calls. This file is only here for its proofs, and users can't import it.
+
+import ./colourspace { Colour, DisplayP3, Gradient, HuePath, Perceptual, Profile, Rgb, Space, Srgb }
+import ./gamut
+
+// For any profile, built in or not, and a colour in any space.
+pub proof fn mapping_twice_equals_mapping_once(
+  target: Profile,
+  from: Space,
+  coordinates: [F64; 3],
+  holding: Perceptual,
+  holding_again: Perceptual,
+) {
+  claim if gamut.fit(target, from, coordinates, holding) returns once {
+    identical(gamut.fit(target, Space.rgb(target), once, holding_again), once)
+  }
+}
+
+pub proof fn srgb_mapping_lands_inside_and_stays(colour: Rgb<DisplayP3>, holding: Perceptual) {
+  claim if colour.fit<Srgb>(holding) returns once {
+    once.is_within(0.0, 1.0) and identical(once.fit<Srgb>(holding), once)
+  }
+}
+
+pub proof fn gradients_begin_and_end_on_their_colours(
+  colours: [Rgb<Srgb>],
+  through: Space,
+  hue: HuePath,
+  count: Size,
+) {
+  require count >= 2
+
+  claim if Gradient.new(colours, through, hue) returns gradient {
+    identical(gradient.at(0.0), colours[0])
+      and identical(gradient.at(1.0), colours[colours.size - 1])
+      and identical(gradient.samples(count)[0], colours[0])
+      and identical(gradient.samples(count)[count - 1], colours[colours.size - 1])
+      and if gradient.even_samples(count) returns even {
+        identical(even[0], colours[0]) and identical(even[count - 1], colours[colours.size - 1])
+      }
+  }
+}
+
+pub proof fn srgb_inside_is_unchanged(colour: Rgb<Srgb>, holding: Perceptual) {
+  require colour.is_within(0.0, 1.0)
+
+  claim identical(colour.fit<Srgb>(holding), colour)
+}
