@@ -1,8 +1,7 @@
 // A straight path between two colours in one space.
 
-import arrays
 import ./form { Form }
-import ./matrix { Triple }
+import ./matrix { Triple, map_three }
 
 // Which way a gradient goes round the hue circle. Between opposite hues, `shorter` increases and
 // `longer` decreases. Between equal ones, only `longer` makes a full turn.
@@ -33,7 +32,7 @@ internal fn Blend.new(form: Form, from: Triple, to: Triple, path: HuePath) -> Bl
 
 // The coordinates at a share of the way along, from 0 to 1.
 internal fn Blend.at(self, form: Form, share: F64) -> Triple {
-  var mixed = arrays.map([0, 1, 2], i => mix(@from[i], @to[i], share))
+  var mixed = map_three([0, 1, 2], i => mix(@from[i], @to[i], share))
   if form.hue_position() is some(hue) { mixed[hue] = mixed[hue].floor_mod(360.0) }
   mixed
 }

@@ -11,9 +11,9 @@ part types/rgb
 part types/run_time
 part types/xyz
 
-import arrays
 import ./blend { Blend, mix }
 import ./gamut
+import ./matrix { map_three }
 import ./perceptual
 import ./profile
 import ./space { convert }

@@ -1,7 +1,6 @@
 // Cylindrical coordinates. Hues are in degrees, and come out from 0 up to but not including 360.
 
-import arrays
-import ./matrix { Triple }
+import ./matrix { Triple, map_three }
 
 // polar is lightness, chroma and hue, around a perceptual space. hsl and hsv are around RGB, and
 // begin with the hue. Each has its chroma or saturation in the middle.
@@ -86,7 +85,7 @@ fn Hexcone.of(rgb: Triple) -> Hexcone {
 fn Hexcone.to_rgb(self) -> Triple {
   hue = @hue.floor_mod(360.0)
   degrees_away = [min(hue, 360.0 - hue), (hue - 120.0).abs(), (hue - 240.0).abs()]
-  arrays.map(degrees_away, away => @highest - @chroma * (away / 60.0 - 1.0).clamp(0.0, 1.0))
+  map_three(degrees_away, away => @highest - @chroma * (away / 60.0 - 1.0).clamp(0.0, 1.0))
 }
 
 // The chroma as a fraction of the most that there's room for. A colour outside the gamut may have

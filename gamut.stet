@@ -5,9 +5,8 @@
 // bisection could stop at the wrong edge. But along the ray each linear channel is a cubic, and so
 // the search can jump inward from one crossing to the next until all three channels are in range.
 
-import arrays
 import ./cubic { Cubic }
-import ./matrix { Triple, magnitude }
+import ./matrix { Triple, magnitude, map_three }
 import ./perceptual { Perceptual }
 import ./profile { Profile }
 import ./space { Space, convert }
@@ -61,12 +60,12 @@ internal fn fit(profile: Profile, from: Space, coordinates: Triple, holding: Per
   if lab[0] <= 0.0 { return [0.0, 0.0, 0.0] }
 
   light = most_chromatic_inside(profile, holding, lab)
-  trimmed(arrays.map(light, channel => profile.transfer.encode(channel)))
+  trimmed(map_three(light, channel => profile.transfer.encode(channel)))
 }
 
 // Removes the rounding errors from a colour that's on the gamut's surface.
 fn trimmed(channels: Triple) -> Triple {
-  arrays.map(channels, channel => channel.max_ignoring_nan(0.0).min_ignoring_nan(1.0))
+  map_three(channels, channel => channel.max_ignoring_nan(0.0).min_ignoring_nan(1.0))
 }
 
 // Searches between a colour and the grey of its lightness, and returns linear channels.
@@ -77,7 +76,7 @@ fn most_chromatic_inside(profile: Profile, perceptual: Perceptual, lab: Triple) 
   var far = ray.length
   for _ in 0..max_pieces {
     (near, signals) = ray.piece_before(far)
-    channels = arrays.map(
+    channels = map_three(
       to_channels.rows,
       row => signals[0] * row[0] + signals[1] * row[1] + signals[2] * row[2],
     )
@@ -94,7 +93,7 @@ fn most_chromatic_inside(profile: Profile, perceptual: Perceptual, lab: Triple) 
 fn last_in_range(channels: [Cubic; 3], near: F64, far: F64) -> Triple? {
   var distance = far
   for _ in 0..=max_crossings {
-    light = arrays.map(channels, channel => channel.at(distance))
+    light = map_three(channels, channel => channel.at(distance))
     stray = stray_channel(light) else return light
     excess = if light[stray] < 0.0 {
       -channels[stray]

@@ -1,12 +1,18 @@
 // The little linear algebra that colour needs.
 
-import arrays
-
 internal type Triple = [F64; 3]
 
 internal data Matrix { rows: [Triple; 3] }
 
-internal fn dot(a: Triple, b: Triple) -> F64 { a[0] * b[0] + a[1] * b[1] + a[2] * b[2] }
+// Like a list's map, but it gives an array, and so doesn't allocate.
+internal inline fn map_three<From: Plain, To: Plain>(
+  items: [From; 3],
+  f: fn(From) -> To,
+) -> [To; 3] {
+  [f(items[0]), f(items[1]), f(items[2])]
+}
+
+fn dot(a: Triple, b: Triple) -> F64 { a[0] * b[0] + a[1] * b[1] + a[2] * b[2] }
 
 // The size of the largest coordinate.
 internal fn magnitude(v: Triple) -> F64 { max(v[0].abs(), max(v[1].abs(), v[2].abs())) }
@@ -30,7 +36,7 @@ internal fn Matrix.apply(self, v: Triple) -> Triple {
 // The product, which applies `first` and then this matrix.
 internal fn Matrix.after(self, first: Matrix) -> Matrix {
   transposed = Matrix.of_columns(first.rows[0], first.rows[1], first.rows[2])
-  Matrix { rows: arrays.map(@rows, row => transposed.apply(row)) }
+  Matrix { rows: map_three(@rows, row => transposed.apply(row)) }
 }
 
 // A singular matrix gives infinities or NaNs.
@@ -38,7 +44,7 @@ internal fn Matrix.inverse(self) -> Matrix {
   [a, b, c] = @rows
   determinant = dot(a, cross(b, c))
   adjugate = Matrix.of_columns(cross(b, c), cross(c, a), cross(a, b))
-  Matrix { rows: arrays.map(adjugate.rows, row => arrays.map(row, x => x / determinant)) }
+  Matrix { rows: map_three(adjugate.rows, row => map_three(row, x => x / determinant)) }
 }
 
 // The most that the matrix can stretch a triple, going by its largest coordinate.

@@ -1,10 +1,9 @@
 // Oklab and CIELAB. Both compress three linear signals by a cube root, and then mix those responses
 // into a lightness and two opponent axes, a and b.
 
-import arrays
 import ./basis { Basis }
 import ./cubic { Cubic }
-import ./matrix { Matrix, Triple, magnitude }
+import ./matrix { Matrix, Triple, magnitude, map_three }
 import ./white { White }
 
 // A choice of perceptual space.
@@ -63,16 +62,16 @@ internal fn Perceptual.basis(self) -> Basis {
 // From the linear signals to lightness, a and b.
 internal fn Model.encode(self, signals: Triple) -> Triple {
   match self {
-    :oklab => oklab_mix.apply(arrays.map(signals, signal => signal.cbrt()))
-    :cielab => cielab_mix.apply(arrays.map(signals, cielab_response))
+    :oklab => oklab_mix.apply(map_three(signals, signal => signal.cbrt()))
+    :cielab => cielab_mix.apply(map_three(signals, cielab_response))
   }
 }
 
 // From lightness, a and b to the linear signals.
 internal fn Model.decode(self, lab: Triple) -> Triple {
   match self {
-    :oklab => arrays.map(@responses(lab), cube)
-    :cielab => arrays.map(@responses(lab), cielab_signal)
+    :oklab => map_three(@responses(lab), cube)
+    :cielab => map_three(@responses(lab), cielab_signal)
   }
 }
 
@@ -102,7 +101,7 @@ internal type Ray { model: Model, grey: Triple, step: Triple, internal readonly 
 internal fn Model.ray_to(self, lab: Triple) -> Ray {
   offset = @responses([0.0, lab[1], lab[2]])
   length = magnitude(offset)
-  step = arrays.map(offset, response => response / length)
+  step = map_three(offset, response => response / length)
   Ray { model: self, grey: @responses([lab[0], 0.0, 0.0]), step, length }
 }
 
@@ -110,7 +109,7 @@ internal fn Model.ray_to(self, lab: Triple) -> Ray {
 // `far`. That's the whole ray in Oklab, but in CIELAB it stops where a response passes the knee.
 internal fn Ray.piece_before(self, far: F64) -> (F64, [Cubic; 3]) {
   match @model {
-    :oklab => (0.0, arrays.map([0, 1, 2], i => Cubic.cubed(@grey[i], @step[i])))
+    :oklab => (0.0, map_three([0, 1, 2], i => Cubic.cubed(@grey[i], @step[i])))
     :cielab => {
       var near = 0.0
       for i in 0..3 {
@@ -119,7 +118,7 @@ internal fn Ray.piece_before(self, far: F64) -> (F64, [Cubic; 3]) {
       }
 
       middle = near + (far - near) / 2.0
-      (near, arrays.map([0, 1, 2], i => cielab_piece(@grey[i], @step[i], middle)))
+      (near, map_three([0, 1, 2], i => cielab_piece(@grey[i], @step[i], middle)))
     }
   }
 }

@@ -1,9 +1,8 @@
 // Colour spaces as values, and the one conversion that serves every pair of them.
 
-import arrays
 import ./basis { Basis }
 import ./form { Form }
-import ./matrix { Triple }
+import ./matrix { Triple, map_three }
 import ./perceptual { Model, Perceptual }
 import ./profile { Profile }
 import ./transfer { Transfer }
@@ -56,7 +55,7 @@ internal fn convert(from: Space, to: Space, coordinates: Triple) -> Triple {
 fn Encoding.decode(self, coordinates: Triple) -> Triple {
   match self {
     :linear => coordinates
-    :curved(transfer) => arrays.map(coordinates, value => transfer.decode(value))
+    :curved(transfer) => map_three(coordinates, value => transfer.decode(value))
     :perceptual(model) => model.decode(coordinates)
   }
 }
@@ -64,7 +63,7 @@ fn Encoding.decode(self, coordinates: Triple) -> Triple {
 fn Encoding.encode(self, light: Triple) -> Triple {
   match self {
     :linear => light
-    :curved(transfer) => arrays.map(light, value => transfer.encode(value))
+    :curved(transfer) => map_three(light, value => transfer.encode(value))
     :perceptual(model) => model.encode(light)
   }
 }

@@ -1,4 +1,3 @@
-import arrays
 import colourspace {
   Colour, D50, D65, DisplayP3, Illuminant, Lch, Oklab, Oklch, Perceptual, Primaries, Profile, Rgb,
   RgbSpace, Space, Srgb, Transfer, White, Xyz,
@@ -41,7 +40,11 @@ fn any_profile(edit rng: random.Rng) -> Profile {
 test "any profile that's accepted keeps round trips and greys" (seed: Int) {
   var rng = random.new(seed)
   profile = any_profile(edit rng)
-  light = arrays.map([0, 1, 2], _ => between(edit rng, -10.0, 10.0))
+  light = [
+    between(edit rng, -10.0, 10.0),
+    between(edit rng, -10.0, 10.0),
+    between(edit rng, -10.0, 10.0),
+  ]
   for space in [Space.rgb(profile), Space.hsl(profile), Space.lch(:cielab(profile.white))] {
     back = Xyz<D65>.from_space(space, Xyz<D65>.from_coordinates(light).to_space(space))
     expect error(back, light) <= 1e-9

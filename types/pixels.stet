@@ -51,7 +51,7 @@ pub fn Srgb.from_hex(text: Str) -> Rgb<Srgb>? {
   digits = try text.strip_prefix("#")
   number = try digits.parse_digits(16)
   match digits.size {
-    3 => Rgb.from_8_bit(arrays.map([number >> 8, number >> 4, number], n => u8.wrap(n & 15) * 17))
+    3 => Rgb.from_8_bit(map_three([number >> 8, number >> 4, number], n => u8.wrap(n & 15) * 17))
     6 => Rgb.from_8_bit([u8.wrap(number >> 16), u8.wrap(number >> 8), u8.wrap(number)])
     else => none
   }
