@@ -18,3 +18,19 @@
    too light becomes white and too dark becomes black.
 6. A gradient begins and ends on exactly the colours that I gave it.
 7. White stays white, and grey stays grey, in every space and under every white point.
+
+## Other rules
+- A gamma must be from 1 to 10, and an offset from 0 to 1. An offset above 0 needs a toe, whose slope
+  comes to between 0.001 and 1,000,000.
+- Transfer curves carry on above 1, and are mirrored below 0.
+- A white's x, y and 1 - x - y must each be at least 0.01. A white or a set of primaries that would
+  magnify rounding errors more than 100 times is refused, and so is a white outside its primaries.
+- `Rec2020` uses BT.2020's own curve, and not a television's gamma of 2.4.
+- Converting to the same type changes nothing, not even a grey's hue or a hue beyond 360.
+- A colour whose chroma is within 1e-12 of its lightness, as a fraction, converts as a grey.
+- In a gradient, a grey takes the hue of the colour that it's mixed with.
+- Between opposite hues, `:shorter` increases and `:longer` decreases. Between equal hues, only
+  `:longer` makes a full turn.
+- Stops must be in order, and not all at one position. Two at the same position make a hard edge,
+  where `at` gives the later colour, except at the gradient's start. `at` fails for NaN.
+- Asking a gradient for one sample gives its first colour.
