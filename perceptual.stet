@@ -99,9 +99,11 @@ internal type Ray { model: Model, grey: Triple, step: Triple, internal readonly 
 
 // The ray that ends at this colour. Distances are in responses, so both models have the same scale.
 internal fn Model.ray_to(self, lab: Triple) -> Ray {
-  offset = @responses([0.0, lab[1], lab[2]])
-  length = magnitude(offset)
-  step = map_three(offset, response => response / length)
+  // The direction is found apart from the length, which may overflow.
+  scale = max(lab[1].abs(), lab[2].abs())
+  direction = @responses([0.0, lab[1] / scale, lab[2] / scale])
+  step = map_three(direction, response => response / magnitude(direction))
+  length = min(scale * magnitude(direction), F64.max_value())
   Ray { model: self, grey: @responses([lab[0], 0.0, 0.0]), step, length }
 }
 

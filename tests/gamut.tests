@@ -97,7 +97,7 @@ test "too light is white, and too dark is black" {
 }
 
 test "an absurd chroma ends at the same edge as a modest one" {
-  chroma = each(1e3, 1e30, 1e300)
+  chroma = each(1e3, 1e30, 1e300, F64.max_value())
   for step in 0..72 {
     hue = F64(step) * 5.0
     edge = Oklch(0.6, 1, hue).fit<Srgb>()
