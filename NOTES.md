@@ -1,11 +1,12 @@
 # Notes
 
 ## Open questions about the spec
-- **May gamut mapping bend hue a little, to keep more chroma?** The spec says that hue is held, so it
-  is held exactly. That has a price near sRGB's pure blue, where the gamut has a dent as Oklab sees
-  it: a blue that's only just outside can lose about 15% of its chroma. CSS would clip it instead.
-- **What should mapping do with NaN or infinity?** It "always lands inside", but such a value isn't a
-  colour, and any answer would be a silent guess. So mapping fails with `NotFinite`.
+- **May gamut mapping bend hue a little, to keep more chroma?** The spec says that hue is held, so
+  it is held exactly. That has a price near sRGB's pure blue, where the gamut has a dent as Oklab
+  sees it: a blue that's only just outside can lose about 15% of its chroma. CSS would clip it
+  instead.
+- **What should mapping do with NaN or infinity?** It "always lands inside", but such a value isn't
+  a colour, and any answer would be a silent guess. So mapping fails with `NotFinite`.
 
 ## Rules that must always hold
 1. I can't pass one kind of colour where another is expected, such as gamma-encoded for linear.
@@ -20,8 +21,8 @@
 7. White stays white, and grey stays grey, in every space and under every white point.
 
 ## Other rules
-- A gamma must be from 1 to 10, and an offset from 0 to 1. An offset above 0 needs a toe, whose slope
-  comes to between 0.001 and 1,000,000.
+- A gamma must be from 1 to 10, and an offset from 0 to 1. An offset above 0 needs a toe, whose
+  slope comes to between 0.001 and 1,000,000.
 - Transfer curves carry on above 1, and are mirrored below 0.
 - A white's x, y and 1 - x - y must each be at least 0.01. A white or a set of primaries that would
   magnify rounding errors more than 100 times is refused, and so is a white outside its primaries.

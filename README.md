@@ -48,13 +48,13 @@ own. There's no alpha.
 | `Srgb.from_hex(text)`, `Srgb.to_hex(rgb)` | The same for `#rrggbb`. It also reads `#rgb`. |
 
 ## Gamut mapping
-`fit` leaves a colour that's inside as it is. Any other keeps its lightness and hue, and gets the most
-chroma that fits. If it's as light as white or as dark as black, it becomes that. Lightness and hue
-are Oklab's, or CIELAB's with `fit<S>(:cielab(D50.white))`. NaN, infinity, and numbers so large that
-they overflow fail with `NotFinite`.
+`fit` leaves a colour that's inside as it is. Any other keeps its lightness and hue, and gets the
+most chroma that fits. If it's as light as white or as dark as black, it becomes that. Lightness and
+hue are Oklab's, or CIELAB's with `fit<S>(:cielab(D50.white))`. NaN, infinity, and numbers so large
+that they overflow fail with `NotFinite`.
 
-Holding hue exactly has a price where a gamut is dented. In Oklab that's at sRGB's pure blue, where a
-colour that's just outside can lose about 15% of its chroma, which may show as an edge in a smooth
+Holding hue exactly has a price where a gamut is dented. In Oklab that's at sRGB's pure blue, where
+a colour that's just outside can lose about 15% of its chroma, which may show as an edge in a smooth
 wide-gamut blue. CIELAB has its dent at bright yellow instead.
 
 In bench/main.stet, mapping an 8-bit Display P3 pixel to sRGB took about 0.25 µs on one core if it
@@ -76,7 +76,9 @@ them. Those that it moves are no longer quite evenly spaced.
 
 ## Your own spaces
 ```stet
-import local/colourspace { Colour, Primaries, Profile, Rgb, RgbSpace, Space, Srgb, Transfer, White, Xyz, D65 }
+import local/colourspace {
+  Colour, D65, Primaries, Profile, Rgb, RgbSpace, Space, Srgb, Transfer, White, Xyz,
+}
 
 data Cinema {}
 
@@ -101,8 +103,8 @@ fn main() {
 `to_space` and `fit_profile` go the other way. A curve with a straight toe is written as
 `Transfer.new(2.4, offset: 0.055, threshold: 0.04045)`, where the threshold is an encoded value, and
 the toe's slope follows from those. Curves such as PQ and HLG don't have this form. A white point is
-declared as `Lamp is Illuminant { white = White.new(x, y) }`. A definition that makes no usable space
-stops the build, or fails if it's made at run time.
+declared as `Lamp is Illuminant { white = White.new(x, y) }`. A definition that makes no usable
+space stops the build, or fails if it's made at run time.
 
 ## Tolerances
 | There and back through any type | Comes back within |
@@ -129,7 +131,8 @@ stops the build, or fails if it's made at run time.
 - The package doesn't panic, unless memory runs out.
 
 The compiler keeps the colour types apart. The rest is only tested: that conversions agree with
-published values and don't clip, the tolerances, that greys stay grey, which definitions and stops
-are accepted, and the colours between a gradient's ends. So is the search in `fit`. Its answer is
-inside because it's finally limited to 0 to 1. That this only trims rounding errors, and that hue,
-lightness and the most chroma are kept, is tested against a plain scan of chromas.
+published values and don't clip, the tolerances, that greys stay grey, `is_inside`, which
+definitions and stops are accepted, and the colours between a gradient's ends. So is the search in
+`fit`. Its answer is inside because it's finally limited to 0 to 1. That this only trims rounding
+errors, and that hue, lightness and the most chroma are kept, is tested against a plain scan of
+chromas.
