@@ -12,7 +12,7 @@ part types/run_time
 part types/xyz
 
 import ./blend { Blend, mix }
-import ./gamut
+import ./gamut { is_finite, is_in_cube, is_showable, is_trimmed, meets_white_and_black }
 import ./matrix { map_three }
 import ./perceptual
 import ./profile
@@ -48,9 +48,11 @@ pub fn Colour.to<Target: Colour>(self) -> Target {
   Target.from_coordinates(convert(Self.space, Target.space, @coordinates()))
 }
 
-// Whether the space S can show this colour. A rounding error of 1e-12 in linear light is allowed
-// for, so that a colour on the gamut's surface is still inside after a conversion.
+// Whether the space S can show this colour. Its linear channels may be off by 1e-12 of the largest,
+// so that a colour on the gamut's surface is still inside after a conversion.
 pub fn Colour.is_inside<S: RgbSpace>(self) -> Bool {
+  claim result == is_showable(@to<LinearRgb<S>>().coordinates())
+
   gamut.is_inside(S.profile, Self.space, @coordinates())
 }
 
@@ -59,9 +61,19 @@ pub fn Colour.is_inside<S: RgbSpace>(self) -> Bool {
 // white becomes white, and one that's as dark as black becomes black.
 pub fn Colour.fit<S: RgbSpace>(self, holding: Perceptual = :oklab) -> Rgb<S> fails NotFinite {
   spec converted = @to<Rgb<S>>()
+  spec held = @to_space(Space.lab(holding))
+  spec is_outside = not converted.is_within(0.0, 1.0) and not @is_inside<S>()
 
   claim if succeeds { result.is_within(0.0, 1.0) }
   claim if converted.is_within(0.0, 1.0) { succeeds and identical(result, converted) }
+  claim if not is_outside {
+    succeeds and is_trimmed(result.coordinates(), converted.coordinates())
+  }
+
+  claim fails == (is_outside and not is_finite(held))
+  claim if is_outside and succeeds {
+    meets_white_and_black(result.coordinates(), held[0], holding)
+  }
 
   Rgb<S>.from_coordinates(gamut.fit(S.profile, Self.space, @coordinates(), holding))
 }

@@ -28,6 +28,8 @@ NotFinite is Shown {
 }
 
 internal fn is_inside(profile: Profile, from: Space, coordinates: Triple) -> Bool {
+  claim result == is_showable(convert(from, Space.linear_rgb(profile), coordinates))
+
   is_in_range(convert(from, Space.linear_rgb(profile), coordinates))
 }
 
@@ -35,20 +37,45 @@ internal spec fn is_in_cube(channels: Triple) -> Bool {
   0.0 <= channels[0] <= 1.0 and 0.0 <= channels[1] <= 1.0 and 0.0 <= channels[2] <= 1.0
 }
 
+internal spec fn is_finite(c: Triple) -> Bool {
+  c[0].is_finite() and c[1].is_finite() and c[2].is_finite()
+}
+
+// Whether linear channels are from 0 to 1, give or take 1e-12 of the largest. The figure is
+// README.md's, and is written out so that a change to the code's own constant breaks a proof.
+internal spec fn is_showable(light: Triple) -> Bool {
+  slack = 1e-12 * max(light[0].abs(), max(light[1].abs(), light[2].abs()))
+  is_finite(light) and every channel in light { -slack <= channel <= 1.0 + slack }
+}
+
+// Each channel is as it was, except that one beyond 0 or 1 is now at that limit.
+internal spec fn is_trimmed(channels: Triple, before: Triple) -> Bool {
+  every i in 0..3 {
+    (if 0.0 <= before[i] <= 1.0 { channels[i] == before[i] })
+      and (if before[i] < 0.0 { channels[i] == 0.0 })
+      and (if before[i] > 1.0 { channels[i] == 1.0 })
+  }
+}
+
+// The channels are white's if the lightness is white's or more, and black's if it's 0 or less.
+internal spec fn meets_white_and_black(channels: Triple, lightness: F64, of: Perceptual) -> Bool {
+  white = if of is :oklab { 1.0 } else { 100.0 }
+  (if lightness >= white { channels == [1.0, 1.0, 1.0] })
+    and (if lightness <= 0.0 { channels == [0.0, 0.0, 0.0] })
+}
+
 // Returns the profile's encoded channels.
 internal fn fit(profile: Profile, from: Space, coordinates: Triple, holding: Perceptual) -> Triple
     fails NotFinite {
   spec converted = convert(from, Space.rgb(profile), coordinates)
   spec held = convert(from, Space.lab(holding), coordinates)
-  spec white = if holding is :oklab { 1.0 } else { 100.0 }
+  spec is_outside = not is_in_cube(converted) and not is_inside(profile, from, coordinates)
 
   claim if succeeds { is_in_cube(result) }
   claim if is_in_cube(converted) { succeeds and identical(result, converted) }
-  claim if held[0].is_finite() and held[1].is_finite() and held[2].is_finite() { succeeds }
-  claim if succeeds and not is_in_cube(converted) and not is_inside(profile, from, coordinates) {
-    (if held[0] >= white { result == [1.0, 1.0, 1.0] })
-      and (if held[0] <= 0.0 { result == [0.0, 0.0, 0.0] })
-  }
+  claim if not is_outside { succeeds and is_trimmed(result, converted) }
+  claim fails == (is_outside and not is_finite(held))
+  claim if is_outside and succeeds { meets_white_and_black(result, held[0], holding) }
 
   channels = convert(from, Space.rgb(profile), coordinates)
   if channels.all(channel => 0.0 <= channel <= 1.0) { return channels }
@@ -65,6 +92,8 @@ internal fn fit(profile: Profile, from: Space, coordinates: Triple, holding: Per
 
 // Removes the rounding errors from a colour that's on the gamut's surface.
 fn trimmed(channels: Triple) -> Triple {
+  claim is_in_cube(result) and is_trimmed(result, channels)
+
   map_three(channels, channel => channel.max_ignoring_nan(0.0).min_ignoring_nan(1.0))
 }
 

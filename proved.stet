@@ -1,6 +1,8 @@
 // Laws about the package's calls. This file is only here for its proofs, and users can't import it.
 
-import ./colourspace { Colour, DisplayP3, Gradient, HuePath, Perceptual, Profile, Rgb, Space, Srgb }
+import ./colourspace {
+  Colour, DisplayP3, Gradient, HuePath, Perceptual, Profile, Rgb, RgbSpace, Space, Srgb,
+}
 import ./gamut
 
 // For any profile, built in or not, and a colour in any space.
@@ -14,6 +16,26 @@ pub proof fn mapping_twice_equals_mapping_once(
   claim if gamut.fit(target, from, coordinates, holding) returns once {
     identical(gamut.fit(target, Space.rgb(target), once, holding_again), once)
   }
+}
+
+// The same for the call that users make, from any colour type to any RGB space.
+pub proof fn fitting_twice_equals_fitting_once<C: Colour, S: RgbSpace>(
+  colour: C,
+  holding: Perceptual,
+  holding_again: Perceptual,
+) {
+  claim if colour.fit<S>(holding) returns once { identical(once.fit<S>(holding_again), once) }
+}
+
+// This doesn't go by what a conversion says, as the claims on `fit` do.
+pub proof fn a_colour_that_is_inside_is_unchanged<S: RgbSpace>(
+  colour: Rgb<S>,
+  holding: Perceptual,
+) {
+  require colour.is_within(0.0, 1.0)
+
+  claim identical(colour.fit<S>(holding), colour)
+  claim identical(colour.fit_profile(S.profile, holding), [colour.red, colour.green, colour.blue])
 }
 
 pub proof fn srgb_mapping_lands_inside_and_stays(colour: Rgb<DisplayP3>, holding: Perceptual) {

@@ -73,6 +73,8 @@ test "a colour that's inside is unchanged" (pixel: [u16; 3]) {
   colour = Rgb<Srgb>.from_16_bit(pixel)
   expect colour.fit<Srgb>() == colour
   expect colour.fit<Srgb>(:cielab(D50.white)) == colour
+  expect colour.fit_profile(Srgb.profile) == colour.coordinates()
+  expect colour.fit_profile(Srgb.profile, :cielab(D50.white)) == colour.coordinates()
 }
 
 test "a colour on the surface isn't thrown off by the rounding in a conversion" {
@@ -86,6 +88,18 @@ test "a colour that's barely outside isn't inside" {
   expect not Rgb<Srgb>(1.000000001, 0.5, 0.5).is_inside<Srgb>()
   expect not Rgb<Srgb>(0.5, -0.000000001, 0.5).is_inside<Srgb>()
   expect not Rgb<DisplayP3>(0.000000001, 0, 0).is_inside<Srgb>()
+}
+
+test "is_inside allows for 1e-12 of the largest linear channel, and fit trims just that" {
+  (share, is_allowed) = each((0.99e-12, true), (1.01e-12, false))
+  level = each(1.0, 1e-6)
+  below = LinearRgb<Aces>(level / 2.0, -share * level, level)
+  above = LinearRgb<Aces>(1.0 + share, 0.5, 0.25)
+  expect below.is_inside<Aces>() == is_allowed and above.is_inside<Aces>() == is_allowed
+  if is_allowed {
+    expect below.fit<Aces>() == Rgb(level / 2.0, 0, level)
+    expect above.fit<Aces>() == Rgb(1, 0.5, 0.25)
+  }
 }
 
 test "too light is white, and too dark is black" {

@@ -16,9 +16,16 @@ pub fn Colour.to_space(self, to: Space) -> [F64; 3] { convert(Self.space, to, @c
 // Like `fit`, for a profile. It returns the encoded channels, each from 0 to 1.
 pub fn Colour.fit_profile(self, target: Profile, holding: Perceptual = :oklab) -> [F64; 3]
     fails NotFinite {
-  claim if succeeds {
-    every channel in result { 0.0 <= channel <= 1.0 }
-  }
+  spec converted = @to_space(Space.rgb(target))
+  spec held = @to_space(Space.lab(holding))
+  spec is_outside =
+    not is_in_cube(converted) and not is_showable(@to_space(Space.linear_rgb(target)))
+
+  claim if succeeds { is_in_cube(result) }
+  claim if is_in_cube(converted) { succeeds and identical(result, converted) }
+  claim if not is_outside { succeeds and is_trimmed(result, converted) }
+  claim fails == (is_outside and not is_finite(held))
+  claim if is_outside and succeeds { meets_white_and_black(result, held[0], holding) }
 
   gamut.fit(target, Self.space, @coordinates(), holding)
 }
