@@ -29,3 +29,25 @@ pub fn hue_gap(a: F64, b: F64) -> F64 { ((a - b + 180.0).floor_mod(360.0) - 180.
 pub fn between(edit rng: random.Rng, low: F64, high: F64) -> F64 {
   low + (high - low) * rng.float()
 }
+
+// Three numbers from -size to size.
+pub fn any_triple(edit rng: random.Rng, size: F64) -> [F64; 3] {
+  [between(edit rng, -size, size), between(edit rng, -size, size), between(edit rng, -size, size)]
+}
+
+fn any_point(edit rng: random.Rng) -> (F64, F64) {
+  (between(edit rng, -0.2, 1.0), between(edit rng, -0.2, 1.0))
+}
+
+// Draws parameters from far and wide, until it has some that are accepted.
+pub fn any_profile(edit rng: random.Rng) -> Profile {
+  loop {
+    (x, y) = any_point(edit rng)
+    white = White.new(x, y) catch _ { continue }
+    gamma = between(edit rng, 0.1, 10.0)
+    toe = if rng.below(2) == 0 { 0.0 } else { 1.0 }
+    transfer = Transfer.new(gamma, toe * rng.float(), toe * rng.float()) catch _ { continue }
+    primaries = Primaries(any_point(edit rng), any_point(edit rng), any_point(edit rng))
+    return Profile.new(primaries, white, transfer) catch _ { continue }
+  }
+}

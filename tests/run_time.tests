@@ -1,9 +1,9 @@
 import colourspace {
-  Colour, D50, D65, DisplayP3, Illuminant, Lch, Oklab, Oklch, Perceptual, Primaries, Profile, Rgb,
-  RgbSpace, Space, Srgb, Transfer, White, Xyz,
+  Colour, D50, D65, DisplayP3, Illuminant, Lch, Oklab, Oklch, Perceptual, Rgb, RgbSpace, Space,
+  Srgb, Xyz,
 }
 import random
-import ./helpers { Tungsten, between, error, hue_gap }
+import ./helpers { Tungsten, any_profile, between, error, hue_gap }
 
 test "a profile acts at run time as its type does" {
   colour = Oklch(0.7, 0.35, 150)
@@ -18,23 +18,6 @@ test "white balance makes a lamp's orange white neutral, and can be undone" {
   balanced = paper.adapted(Tungsten.white, D65.white)
   expect paper.red > 1.2 and error(balanced, [1.0, 1.0, 1.0]) < 1e-12
   expect error(balanced.adapted(D65.white, Tungsten.white), paper.coordinates()) < 1e-12
-}
-
-fn any_point(edit rng: random.Rng) -> (F64, F64) {
-  (between(edit rng, -0.2, 1.0), between(edit rng, -0.2, 1.0))
-}
-
-// Draws parameters from far and wide, until it has some that are accepted.
-fn any_profile(edit rng: random.Rng) -> Profile {
-  loop {
-    (x, y) = any_point(edit rng)
-    white = White.new(x, y) catch _ { continue }
-    gamma = between(edit rng, 0.1, 10.0)
-    toe = if rng.below(2) == 0 { 0.0 } else { 1.0 }
-    transfer = Transfer.new(gamma, toe * rng.float(), toe * rng.float()) catch _ { continue }
-    primaries = Primaries(any_point(edit rng), any_point(edit rng), any_point(edit rng))
-    return Profile.new(primaries, white, transfer) catch _ { continue }
-  }
 }
 
 test "any profile that's accepted keeps round trips and greys" (seed: Int) {
