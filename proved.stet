@@ -1,7 +1,7 @@
 // Laws about the package's calls. This file is only here for its proofs, and users can't import it.
 
 import ./colourspace {
-  Colour, DisplayP3, Gradient, HuePath, Perceptual, Profile, Rgb, RgbSpace, Space, Srgb,
+  Colour, DisplayP3, Gradient, HuePath, LinearRgb, Perceptual, Profile, Rgb, RgbSpace, Space, Srgb,
 }
 import ./gamut
 
@@ -67,4 +67,17 @@ pub proof fn srgb_inside_is_unchanged(colour: Rgb<Srgb>, holding: Perceptual) {
   require colour.is_within(0.0, 1.0)
 
   claim identical(colour.fit<Srgb>(holding), colour)
+}
+
+// However bright a highlight is, more light or more exposure never dims it.
+pub proof fn more_light_never_dims<S: RgbSpace>(light: LinearRgb<S>, extra: F64, factor: F64) {
+  require light.red >= 0.0, light.green >= 0.0, light.blue >= 0.0
+  require 0.0 <= extra <= 1e30, 1.0 <= factor <= 1e30
+
+  claim is_as_bright(light.plus(LinearRgb<S>(extra, extra, extra)), light)
+  claim is_as_bright(light.scaled(factor), light)
+}
+
+fn is_as_bright<S: RgbSpace>(light: LinearRgb<S>, other: LinearRgb<S>) -> Bool {
+  light.red >= other.red and light.green >= other.green and light.blue >= other.blue
 }

@@ -43,6 +43,12 @@ test "linear light can be added and scaled" {
   expect error(mixed.to<Rgb<Srgb>>(), [0.735357, 0.735357, 0.0]) < 1e-6
 }
 
+test "adding and scaling don't clip" {
+  light = LinearRgb<Srgb>(2, -3, 1e30)
+  expect light.plus(LinearRgb<Srgb>(0.5, -1, 1e30)) == LinearRgb(2.5, -4, 2e30)
+  expect light.scaled(-4.0) == LinearRgb(-8, 12, -4e30)
+}
+
 fn with_blue(blue: (F64, F64)) -> Profile {
   Profile.new(Primaries((0.6, 0.3), (0.3, 0.6), blue), D65.white, Transfer.new(2.2))
 }

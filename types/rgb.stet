@@ -76,13 +76,21 @@ pub fn LinearRgb.new(red: F64, green: F64, blue: F64) -> LinearRgb<S> {
   LinearRgb { red, green, blue }
 }
 
-// The colour of both lights shining together.
+// The colour of both lights shining together. Nothing is clipped.
 pub fn LinearRgb.plus(self, other: LinearRgb<S>) -> LinearRgb<S> {
+  claim every i in 0..3 {
+    identical(result.coordinates()[i], @coordinates()[i] + other.coordinates()[i])
+  }
+
   LinearRgb.new(@red + other.red, @green + other.green, @blue + other.blue)
 }
 
-// The same light at another strength. A factor of 2 is one stop of exposure.
+// The same light at another strength. A factor of 2 is one stop of exposure. Nothing is clipped.
 pub fn LinearRgb.scaled(self, factor: F64) -> LinearRgb<S> {
+  claim every i in 0..3 {
+    identical(result.coordinates()[i], @coordinates()[i] * factor)
+  }
+
   LinearRgb.new(@red * factor, @green * factor, @blue * factor)
 }
 
