@@ -81,3 +81,40 @@ pub proof fn more_light_never_dims<S: RgbSpace>(light: LinearRgb<S>, extra: F64,
 fn is_as_bright<S: RgbSpace>(light: LinearRgb<S>, other: LinearRgb<S>) -> Bool {
   light.red >= other.red and light.green >= other.green and light.blue >= other.blue
 }
+
+pub proof fn an_8_bit_pixel_is_inside_and_comes_back<S: RgbSpace>(pixel: [u8; 3]) {
+  claim Rgb<S>.from_8_bit(pixel).is_within(0.0, 1.0)
+  claim Rgb<S>.from_8_bit(pixel).to_8_bit() == pixel
+
+  if Rgb<S>.from_8_bit(pixel).to_8_bit() returns back {
+    nearest_level_is_the_same(pixel[0], back[0], 255.0)
+    nearest_level_is_the_same(pixel[1], back[1], 255.0)
+    nearest_level_is_the_same(pixel[2], back[2], 255.0)
+  }
+}
+
+pub proof fn a_16_bit_pixel_is_inside_and_comes_back<S: RgbSpace>(pixel: [u16; 3]) {
+  claim Rgb<S>.from_16_bit(pixel).is_within(0.0, 1.0)
+  claim Rgb<S>.from_16_bit(pixel).to_16_bit() == pixel
+
+  if Rgb<S>.from_16_bit(pixel).to_16_bit() returns back {
+    nearest_level_is_the_same(pixel[0], back[0], 65535.0)
+    nearest_level_is_the_same(pixel[1], back[1], 65535.0)
+    nearest_level_is_the_same(pixel[2], back[2], 65535.0)
+  }
+}
+
+pub proof fn the_lowest_and_highest_levels_are_exactly_black_and_white<S: RgbSpace>() {
+  claim Rgb<S>.from_8_bit([0; 3]) == Rgb(0, 0, 0) and Rgb<S>.from_16_bit([0; 3]) == Rgb(0, 0, 0)
+  claim Rgb<S>.from_8_bit([255; 3]) == Rgb(1, 1, 1)
+  claim Rgb<S>.from_16_bit([65535; 3]) == Rgb(1, 1, 1)
+}
+
+proof fn nearest_level_is_the_same(level: u16, nearest: u16, top: F64) {
+  require 1.0 <= top <= 65535.0
+  require (F64(nearest) - F64(level) / top * top).abs() <= 0.500001
+
+  claim nearest == level
+
+  prove (F64(nearest) - F64(level)).abs() <= 0.6
+}

@@ -11,10 +11,14 @@ OutOfGamut is Shown {
 }
 
 pub fn Rgb.from_8_bit(pixel: [u8; 3]) -> Rgb<S> {
+  claim every i in 0..3 { result.coordinates()[i] == F64(pixel[i]) / 255.0 }
+
   Rgb.new(F64(pixel[0]) / 255.0, F64(pixel[1]) / 255.0, F64(pixel[2]) / 255.0)
 }
 
 pub fn Rgb.from_16_bit(pixel: [u16; 3]) -> Rgb<S> {
+  claim every i in 0..3 { result.coordinates()[i] == F64(pixel[i]) / 65535.0 }
+
   Rgb.new(F64(pixel[0]) / 65535.0, F64(pixel[1]) / 65535.0, F64(pixel[2]) / 65535.0)
 }
 
@@ -23,6 +27,9 @@ pub fn Rgb.from_16_bit(pixel: [u16; 3]) -> Rgb<S> {
 pub fn Rgb.to_8_bit(self) -> [u8; 3] fails OutOfGamut {
   claim if @is_within(0.0, 1.0) { succeeds }
   claim if succeeds { @is_within(-0.002, 1.002) }
+  claim if succeeds {
+    every i in 0..3 { is_nearest(result[i], @coordinates()[i] * 255.0) }
+  }
 
   [u8(level(@red, 255)), u8(level(@green, 255)), u8(level(@blue, 255))]
 }
@@ -31,6 +38,9 @@ pub fn Rgb.to_8_bit(self) -> [u8; 3] fails OutOfGamut {
 pub fn Rgb.to_16_bit(self) -> [u16; 3] fails OutOfGamut {
   claim if @is_within(0.0, 1.0) { succeeds }
   claim if succeeds { @is_within(-0.000008, 1.000008) }
+  claim if succeeds {
+    every i in 0..3 { is_nearest(result[i], @coordinates()[i] * 65535.0) }
+  }
 
   [u16(level(@red, 65535)), u16(level(@green, 65535)), u16(level(@blue, 65535))]
 }
@@ -39,6 +49,8 @@ pub fn Rgb.to_16_bit(self) -> [u16; 3] fails OutOfGamut {
 pub spec fn Rgb.is_within(self, low: F64, high: F64) -> Bool {
   low <= @red <= high and low <= @green <= high and low <= @blue <= high
 }
+
+spec fn is_nearest(whole: u16, exact: F64) -> Bool { (F64(whole) - exact).abs() <= 0.500001 }
 
 fn level(channel: F64, top: u16) -> Int fails OutOfGamut {
   claim if succeeds { 0 <= result <= top }
