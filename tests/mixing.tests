@@ -1,0 +1,134 @@
+// The colours between a gradient's ends, against a plain model of the rules in NOTES.md.
+
+import colourspace {
+  Colour, D50, D65, DisplayP3, Gradient, Hsl, Hsv, HuePath, Lab, Lch, LinearRgb, Oklab, Oklch, Rgb,
+  Srgb, Stop, Xyz,
+}
+import random
+import ./helpers { between, error, hue_gap }
+
+// The angle that a path turns through, between two hues that are from 0 up to 360.
+fn turn(from: F64, to: F64, path: HuePath) -> F64 {
+  if from == to {
+    return if path is :longer { 360.0 } else { 0.0 }
+  }
+
+  up = if to > from { to - from } else { to - from + 360.0 }
+  goes_up = match path {
+    :increasing => true
+    :decreasing => false
+    :shorter => up <= 180.0
+    :longer => up > 180.0
+  }
+
+  if goes_up { up } else { up - 360.0 }
+}
+
+// Mixes two colours of one type. `hue` says which coordinate is the hue, if any is.
+fn mixed<C: Colour>(from: C, to: C, share: F64, hue: Int?, path: HuePath) -> C {
+  (a, b) = (from.coordinates(), to.coordinates())
+  var mix = copy a
+  for i in 0..3 { mix[i] += share * (b[i] - a[i]) }
+  if hue is some(h) {
+    mix[h] = if a[1] == 0.0 {
+      b[h]
+    } else if b[1] == 0.0 {
+      a[h]
+    } else {
+      a[h] + share * turn(a[h], b[h], path)
+    }
+  }
+
+  C.from_coordinates(mix)
+}
+
+// From two to six stops, of which some are grey and some make a hard edge.
+fn any_stops(edit rng: random.Rng) -> List<Stop<Rgb<DisplayP3>>> {
+  var stops = List<Stop<Rgb<DisplayP3>>>(), position = between(edit rng, -50.0, 50.0)
+  for i in 0..2 + rng.below(5) {
+    if i == 1 or rng.below(4) > 0 { position += between(edit rng, 0.1, 20.0) }
+    channels = if rng.below(4) == 0 {
+      [rng.float(); 3]
+    } else {
+      [rng.float(), rng.float(), rng.float()]
+    }
+
+    stops.push(Stop { position, colour: Rgb.from_coordinates(channels) })
+  }
+
+  stops
+}
+
+fn check_mixing<Through: Colour>(stops: [Stop<Rgb<DisplayP3>>], hue: Int?, path: HuePath) {
+  gradient = Gradient.with_stops(stops, Through.space, path)
+  for i in 1..stops.size {
+    (from, to) = (stops[i - 1], stops[i])
+    if from.position == to.position { continue }
+    if i > 1 { expect gradient.at(from.position) == from.colour }
+    for share in [0.01, 0.3, 0.5, 0.99] {
+      colour = gradient.at(from.position + share * (to.position - from.position))
+      expected = mixed(from.colour.to<Through>(), to.colour.to<Through>(), share, hue, path)
+      expect error(colour.to<Xyz<D65>>(), expected.to<Xyz<D65>>().coordinates()) < 1e-9
+    }
+  }
+}
+
+test "every blend mixes its own two stops, in the chosen space and along the chosen path" (
+  seed: Int,
+  path: HuePath,
+) {
+  var rng = random.new(seed)
+  stops = any_stops(edit rng)
+  check_mixing<Rgb<Srgb>>(stops, none, path)
+  check_mixing<LinearRgb<Srgb>>(stops, none, path)
+  check_mixing<Xyz<D50>>(stops, none, path)
+  check_mixing<Oklab>(stops, none, path)
+  check_mixing<Lab<D50>>(stops, none, path)
+  check_mixing<Oklch>(stops, 2, path)
+  check_mixing<Lch<D50>>(stops, 2, path)
+  check_mixing<Hsl<DisplayP3>>(stops, 0, path)
+  check_mixing<Hsv<DisplayP3>>(stops, 0, path)
+}
+
+// The gradient goes there and back, so that its second blend is checked as well as its first.
+fn check_hues<C: Colour>(hue: Int, from: F64, to: F64, path: HuePath) {
+  colours = [from, to, from].map(angle => {
+    var coordinates = [0.5; 3]
+    coordinates[hue] = angle
+    C.from_coordinates(coordinates)
+  })
+
+  hues = Gradient.new(colours, C.space, path).samples(9).map(colour => colour.coordinates()[hue])
+  expect hues.all(angle => 0.0 <= angle < 360.0)
+  expect hue_gap(hues[1], from + turn(from, to, path) / 4.0) < 1e-9
+  expect hue_gap(hues[5], to + turn(to, from, path) / 4.0) < 1e-9
+}
+
+test "each path takes its way between any two hues, even if they're equal or opposite" {
+  path = each(HuePath.all)
+  for from in 0..360 by 30 {
+    for to in 0..360 by 30 {
+      check_hues<Oklch>(2, F64(from), F64(to), path)
+      check_hues<Lch<D50>>(2, F64(from), F64(to), path)
+      check_hues<Hsl<Srgb>>(0, F64(from), F64(to), path)
+      check_hues<Hsv<Srgb>>(0, F64(from), F64(to), path)
+    }
+  }
+}
+
+test "the path is the shorter one unless it's given" {
+  (from, to) = each((350.0, 70.0), (70.0, 350.0))
+  colours = [Hsv<Srgb>(from, 1, 1), Hsv<Srgb>(to, 1, 1)]
+  gradient = Gradient.new(colours, Hsv<Srgb>.space)
+  expect gradient.at(0.5).hue == 30.0
+  expect Gradient.with_stops(gradient.stops, Hsv<Srgb>.space).at(0.5).hue == 30.0
+}
+
+test "a mix never strays beyond its two stops, which could take it out of a gamut" (seed: Int) {
+  var rng = random.new(seed)
+  (steady, low, high) = (rng.float(), between(edit rng, -9.0, 0.0), between(edit rng, 1.0, 9.0))
+  colours = [Rgb<Srgb>(1, steady, low), Rgb<Srgb>(1, steady, high)]
+  for colour in Gradient.new(colours, Rgb<Srgb>.space).samples(50) {
+    expect colour.red == 1.0 and colour.green == steady and low <= colour.blue <= high
+  }
+}
