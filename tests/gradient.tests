@@ -144,14 +144,40 @@ test "even samples make up for stops that are badly spread" {
   }
 }
 
-test "a hard edge takes up none of the even samples" {
-  stops = [(0.0, 0.0), (1.0, 0.1), (1.0, 0.8), (2.0, 1.0)].map(((position, lightness)) => Stop {
-    position,
-    colour: Oklab(lightness, 0, 0),
-  })
+// Takes a position and a lightness for each stop.
+fn grey_ramp(stops: [(F64, F64)]) -> Gradient<Oklab> {
+  greys = stops.map(((position, lightness)) => Stop { position, colour: Oklab(lightness, 0, 0) })
+  Gradient.with_stops(greys, Oklab.space)
+}
 
-  samples = Gradient.with_stops(stops, Oklab.space).even_samples(5)
+test "a hard edge takes up none of the even samples" {
+  samples = grey_ramp([(0.0, 0.0), (1.0, 0.1), (1.0, 0.8), (2.0, 1.0)]).even_samples(5)
   expect samples.map(sample => sample.lightness.round_to(4)) == [0.0, 0.075, 0.85, 0.925, 1.0]
+}
+
+// No position lies between 0.3 and 0.1 + 0.2, so the samples there once fell on the two stops.
+test "even samples stay even where stops are too close to have positions between them" {
+  gradient = each(
+    grey_ramp([(0.0, 0.0), (0.3, 0.1), (0.1 + 0.2, 0.9), (1.0, 1.0)]),
+    grey_ramp([(1e16, 0.0), (1e16 + 2.0, 1.0)]),
+  )
+
+  for i, sample in gradient.even_samples(11) {
+    expect error(sample, [0.1 * F64(i), 0.0, 0.0]) < 1e-4
+  }
+}
+
+test "a path that's barely longer than zero has no NaN among its even samples" {
+  samples = grey_ramp([(0.0, 0.0), (1.0, 5e-324)]).even_samples(9)
+  expect samples.all(sample => 0.0 <= sample.lightness <= 5e-324)
+}
+
+test "even samples follow the hue path, through every blend" {
+  (path, step) = each((HuePath.increasing, 30.0), (HuePath.decreasing, -60.0))
+  colours = [Oklch(0.7, 0.1, 0), Oklch(0.7, 0.1, 120), Oklch(0.7, 0.1, 240)]
+  for i, sample in Gradient.new(colours, Oklch.space, path).even_samples(9) {
+    expect hue_gap(sample.hue, step * F64(i)) < 1e-3
+  }
 }
 
 test "a gradient of one colour has even samples too" {

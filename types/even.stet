@@ -16,13 +16,12 @@ pub fn Gradient.even_samples(self, count: Size) -> List<C> fails NotFinite {
   if not total.is_finite() { fail NotFinite {} }
   if total == 0.0 { return @samples(count) }
 
+  // This doesn't go by positions, since two stops may be too close to have any between them.
   @spread(count, share => {
-    wanted = share * total
-    piece = lengths[1..lengths.size - 1].partition_point(length => length < wanted)
-    into_piece = (wanted - lengths[piece]) / (lengths[piece + 1] - lengths[piece])
-    index = piece / pieces_per_blend
-    into_blend = share_after(F64(piece % pieces_per_blend) + into_piece)
-    mix(@stops[index].position, @stops[index + 1].position, into_blend)
+    piece = lengths[1..lengths.size - 1].partition_point(length => length / total <= share)
+    (start, end) = (lengths[piece] / total, lengths[piece + 1] / total)
+    pieces = F64(piece % pieces_per_blend) + (share - start) / (end - start)
+    @colour_in(piece / pieces_per_blend, share_after(pieces))
   })
 }
 

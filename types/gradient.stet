@@ -81,7 +81,7 @@ pub fn Gradient.at(self, position: F64) -> C fails NotFinite {
 pub fn Gradient.samples(self, count: Size) -> List<C> {
   claim @is_spanned_by(result, count)
 
-  @spread(count, share => mix(@first().position, @last().position, share))
+  @spread(count, share => @colour_at(mix(@first().position, @last().position, share)))
 }
 
 // There are `count` samples, and they begin and end on the gradient's end colours.
@@ -97,12 +97,12 @@ fn Gradient.first(self) -> Stop<C> { @stops[0] }
 
 fn Gradient.last(self) -> Stop<C> { @stops[@stops.size - 1] }
 
-// The two end colours, and between them those at the positions for evenly spaced shares of 1.
-fn Gradient.spread(self, count: Size, position_of: fn(F64) -> F64) -> List<C> {
+// The two end colours, and between them those for evenly spaced shares of 1.
+fn Gradient.spread(self, count: Size, colour_for: fn(F64) -> C) -> List<C> {
   List.filled_by(count, i => {
     if i == 0 { return @first().colour }
     if i == count - 1 { return @last().colour }
-    @colour_at(position_of(F64(i) / F64(count - 1)))
+    colour_for(F64(i) / F64(count - 1))
   })
 }
 
@@ -112,9 +112,14 @@ fn Gradient.colour_at(self, position: F64) -> C {
 
   // The inner stops that have been reached each end one blend.
   index = @stops[1..@stops.size - 1].partition_point(stop => stop.position <= position)
-  from = @stops[index]
-  if position == from.position { return from.colour }
+  start = @stops[index].position
+  @colour_in(index, (position - start) / (@stops[index + 1].position - start))
+}
 
-  share = (position - from.position) / (@stops[index + 1].position - from.position)
+// The colour at a share of the way through one blend.
+fn Gradient.colour_in(self, index: Int, share: F64) -> C {
+  require 0 <= index < @blends.size
+
+  if share == 0.0 { return @stops[index].colour }
   C.from_coordinates(convert(@space, C.space, @blends[index].at(@space.form, share)))
 }
