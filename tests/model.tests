@@ -81,14 +81,15 @@ pub fn Meaning.light(self, c: Triple) -> Triple {
   }
 }
 
+const bradford = [[0.8951, 0.2664, -0.1614], [-0.7502, 1.7135, 0.0367], [0.0389, -0.0685, 1.0296]]
+
 // The Bradford method.
 pub fn adapt(xyz: Triple, from: Point, to: Point) -> Triple {
-  cones = [[0.8951, 0.2664, -0.1614], [-0.7502, 1.7135, 0.0367], [0.0389, -0.0685, 1.0296]]
-  seen = times(cones, xyz)
-  before = times(cones, white_xyz(from))
-  after = times(cones, white_xyz(to))
-  solve(cones, of_each(i => seen[i] * after[i] / before[i]))
+  seen = times(bradford, xyz)
+  solve(bradford, of_each(i => seen[i] * cone_responses(to)[i] / cone_responses(from)[i]))
 }
+
+pub fn cone_responses(white: Point) -> Triple { times(bradford, white_xyz(white)) }
 
 fn white_xyz(white: Point) -> Triple {
   [white.0 / white.1, 1.0, (1.0 - white.0 - white.1) / white.1]
@@ -101,10 +102,19 @@ fn decode(curve: Curve, value: F64) -> F64 {
 }
 
 fn add_primaries(display: Display, amounts: Triple) -> Triple {
-  p = display.primaries
-  shares = [of_each(i => p[i].0), of_each(i => p[i].1), of_each(i => 1.0 - p[i].0 - p[i].1)]
-  strengths = solve(shares, white_xyz(display.white))
-  times(shares, of_each(i => amounts[i] * strengths[i]))
+  add_points(display.primaries, of_each(i => amounts[i] * strengths(display)[i]))
+}
+
+// How much of each primary there is in the white.
+pub fn strengths(display: Display) -> Triple {
+  solve(shares(display.primaries), white_xyz(display.white))
+}
+
+// The XYZ of three lights together, given each one's chromaticity and its X + Y + Z.
+pub fn add_points(points: [Point; 3], amounts: Triple) -> Triple { times(shares(points), amounts) }
+
+fn shares(p: [Point; 3]) -> [Triple; 3] {
+  [of_each(i => p[i].0), of_each(i => p[i].1), of_each(i => 1.0 - p[i].0 - p[i].1)]
 }
 
 fn hsl_to_rgb(hsl: Triple) -> Triple {
@@ -151,6 +161,19 @@ fn oklab_to_xyz(lab: Triple) -> Triple {
   ]
 
   times(to_xyz, of_each(i => times(to_roots, lab)[i].powi(3)))
+}
+
+// How many times a linear map and its inverse can magnify an error in one coordinate, at worst.
+pub fn magnification(map: fn(Triple) -> Triple) -> F64 {
+  units = [[1.0, 0.0, 0.0], [0.0, 1.0, 0.0], [0.0, 0.0, 1.0]]
+  columns = [map(units[0]), map(units[1]), map(units[2])]
+  rows = [of_each(i => columns[i][0]), of_each(i => columns[i][1]), of_each(i => columns[i][2])]
+  stretch(columns) * stretch([solve(rows, units[0]), solve(rows, units[1]), solve(rows, units[2])])
+}
+
+fn stretch(columns: [Triple; 3]) -> F64 {
+  sums = of_each(i => columns[0][i].abs() + columns[1][i].abs() + columns[2][i].abs())
+  max(sums[0], max(sums[1], sums[2]))
 }
 
 fn of_each(f: fn(Int) -> F64) -> Triple { [f(0), f(1), f(2)] }
