@@ -37,6 +37,19 @@ test "any profile that's accepted keeps round trips and greys" (seed: Int) {
   expect Oklch.from_space(Space.rgb(profile), [rng.float(); 3]).chroma == 0.0
 }
 
+test "white and grey stay so from any profile and white to any other" (seed: Int) {
+  var rng = random.new(seed)
+  (from, to) = (any_profile(edit rng), any_profile(edit rng))
+  white = Oklab.from_space(Space.rgb(from), [1.0; 3])
+  expect white.to_space(Space.rgb(to)).all(channel => channel.is_near(1.0, 1e-9))
+  expect white.to_space(Space.lab(:cielab(to.white)))[0].is_near(100.0, 1e-9)
+
+  grey = Oklab.from_space(Space.rgb(from), [rng.float(); 3])
+  for space in [Space.hsl(to), Space.hsv(to), Space.lch(:cielab(to.white))] {
+    expect white.to_space(space)[1] == 0.0 and grey.to_space(space)[1] == 0.0
+  }
+}
+
 test "mapping into any profile that's accepted keeps lightness and hue, and stops at the edge" (
   seed: Int,
 ) {
