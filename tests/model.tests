@@ -147,20 +147,25 @@ fn lab_to_xyz(lab: Triple, white: Point) -> Triple {
   })
 }
 
-fn oklab_to_xyz(lab: Triple) -> Triple {
+// The cube roots of the light on each of the three cones.
+pub fn oklab_roots(lab: Triple) -> Triple {
   to_roots = [
     [1.0, 0.3963377773761749, 0.2158037573099136],
     [1.0, -0.1055613458156586, -0.0638541728258133],
     [1.0, -0.0894841775298119, -1.2914855480194092],
   ]
 
+  times(to_roots, lab)
+}
+
+fn oklab_to_xyz(lab: Triple) -> Triple {
   to_xyz = [
     [1.2268798758459243, -0.5578149944602171, 0.2813910456659647],
     [-0.0405757452148008, 1.1122868032803170, -0.0717110580655164],
     [-0.0763729366746601, -0.4214933324022432, 1.5869240198367816],
   ]
 
-  times(to_xyz, of_each(i => times(to_roots, lab)[i].powi(3)))
+  times(to_xyz, of_each(i => oklab_roots(lab)[i].powi(3)))
 }
 
 // How many times a linear map and its inverse can magnify an error in one coordinate, at worst.
