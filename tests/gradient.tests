@@ -108,11 +108,18 @@ test "a gradient needs two finite colours" {
   expect Gradient.new(List<Oklab>(), Oklab.space) fails :too_few_stops
   expect Gradient.new([red], Oklab.space) fails :too_few_stops
   expect Gradient.new([red, Rgb<Srgb>(F64.nan(), 0, 0)], Oklab.space) fails :not_finite
+  expect Gradient.new([Rgb<Srgb>(0, 0, F64.infinity()), red], Rgb<Srgb>.space) fails :not_finite
 }
 
 test "positions must be in order, and span a finite length" {
   positions = each([0.0, 2.0, 1.0], [1.0, 1.0, 1.0], [0.0, F64.nan(), 1.0], [-1e308, 0.0, 1e308])
   expect placed(positions) fails :bad_positions
+  expect placed(each([1.0, 0.0, 2.0, 3.0], [0.0, 1.0, 3.0, 2.0])) fails :bad_positions
+}
+
+test "any two colours or more are accepted, and are spread evenly" (pixels: List<[u8; 3]>) {
+  colours = [black, white].list() + pixels.map(pixel => Rgb<Srgb>.from_8_bit(pixel))
+  expect Gradient.new(colours, Oklch.space).samples(colours.size) == colours
 }
 
 // The largest step between neighbours, as a multiple of the smallest.

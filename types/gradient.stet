@@ -38,6 +38,13 @@ pub fn Gradient.new(colours: [C], through: Space, hue: HuePath = :shorter) -> Gr
     result.first().position == 0.0 and result.last().position == 1.0
   }
 
+  claim if succeeds {
+    result.stops.size == colours.size and every i, stop in result.stops {
+      identical(stop.colour, colours[i])
+        and identical(stop.position, F64(i) / F64(colours.size - 1))
+    }
+  }
+
   last = F64(colours.size - 1)
   stops = List.filled_by(colours.size, i => Stop { position: F64(i) / last, colour: colours[i] })
   Gradient.with_stops(stops, through, hue)
@@ -47,6 +54,9 @@ pub fn Gradient.new(colours: [C], through: Space, hue: HuePath = :shorter) -> Gr
 pub fn Gradient.with_stops(stops: [Stop<C>], through: Space, hue: HuePath = :shorter) -> Gradient<C>
     fails InvalidGradient {
   claim if succeeds { identical(result.stops, stops) }
+  claim succeeds
+    == (has_usable_positions(stops)
+      and every stop in stops { is_finite(stop.colour.to_space(through)) })
 
   if stops.size < 2 { fail :too_few_stops }
   span = stops[stops.size - 1].position - stops[0].position
@@ -61,6 +71,13 @@ pub fn Gradient.with_stops(stops: [Stop<C>], through: Space, hue: HuePath = :sho
   blends =
     List.filled_by(points.size - 1, i => Blend.new(through.form, points[i], points[i + 1], hue))
   Gradient { stops: copy stops, space: through, blends }
+}
+
+// There are two stops or more, in order, over a finite length above zero.
+spec fn has_usable_positions<C: Colour>(stops: [Stop<C>]) -> Bool {
+  stops.size >= 2
+    and 0.0 < stops[stops.size - 1].position - stops[0].position < F64.infinity()
+    and every i in 1..stops.size { stops[i - 1].position <= stops[i].position }
 }
 
 // The colour at a position. Beyond either end it's that end's colour, and at a hard edge in between
