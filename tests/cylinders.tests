@@ -72,3 +72,7 @@ test "chroma where HSL or HSV has room for none is an infinite saturation, and n
   expect Rgb<Srgb>(1.25, 0.75, 1).to<Hsl<Srgb>>().saturation == F64.infinity()
   expect Rgb<Srgb>(0, -0.25, 0).to<Hsv<Srgb>>().saturation == F64.infinity()
 }
+
+test "an infinite chroma isn't a grey, even beside an infinite lightness" {
+  expect Oklab(F64.infinity(), F64.infinity(), 0).to<Oklch>().chroma == F64.infinity()
+}

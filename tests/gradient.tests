@@ -55,6 +55,8 @@ test "each path goes its own way round the hue circle" {
   expect quarter_hue(350.0, 70.0, :increasing) == 10.0
   expect quarter_hue(350.0, 70.0, :decreasing) == 280.0
   expect quarter_hue(-10.0, 790.0, :shorter) == 10.0
+  expect quarter_hue(360.0 * 2.0.powi(60), 70.0, :shorter) == 17.5
+  expect quarter_hue(70.0, 360.0 * 2.0.powi(60), :shorter) == 52.5
   expect quarter_hue(200.0, 20.0, :shorter) == 245.0
   expect quarter_hue(200.0, 20.0, :longer) == 155.0
   expect quarter_hue(20.0, 20.0, :longer) == 110.0
@@ -81,6 +83,8 @@ test "HSL's white counts as a grey at any saturation" {
 
 test "a gradient doesn't clip what it mixes" {
   expect Gradient.new([red, blue], Oklch.space).at(0.5).green < 0.0
+  glare = Gradient.new([black, Rgb<Srgb>(1e30, -1e30, 4)], Rgb<Srgb>.space)
+  expect glare.at(0.5) == Rgb(5e29, -5e29, 2)
 }
 
 fn placed(positions: [F64]) -> Gradient<Rgb<Srgb>> {
@@ -160,6 +164,16 @@ fn grey_ramp(stops: [(F64, F64)]) -> Gradient<Oklab> {
 test "a hard edge takes up none of the even samples" {
   samples = grey_ramp([(0.0, 0.0), (1.0, 0.1), (1.0, 0.8), (2.0, 1.0)]).even_samples(5)
   expect samples.map(sample => sample.lightness.round_to(4)) == [0.0, 0.075, 0.85, 0.925, 1.0]
+}
+
+test "an even sample that falls on a hard edge has the later colour" {
+  gradient = grey_ramp([(0.0, 0.0), (1.0, 0.25), (1.0, 0.0), (2.0, 0.25)])
+  expect error(gradient.even_samples(3)[1], [0.0; 3]) < 1e-9
+}
+
+test "a gradient that only has hard edges is sampled by position" {
+  gradient = grey_ramp([(0.0, 0.0), (1.0, 0.0), (1.0, 1.0), (3.0, 1.0)])
+  expect gradient.even_samples(5).map(sample => sample.lightness) == [0.0, 0.0, 1.0, 1.0, 1.0]
 }
 
 // No position lies between 0.3 and 0.1 + 0.2, so the samples there once fell on the two stops.

@@ -41,4 +41,5 @@ test "CIELAB follows the standard's formula on both sides of its knee" {
 test "distance is measured in Oklab, whatever the types" {
   expect Rgb<Srgb>(0, 0, 0).distance(Lab<D50>(100, 0, 0)).is_near(1.0, 1e-14)
   expect Oklab(0.5, 0.1, 0.0).distance(Oklab(0.6, -0.1, 0.2)).is_near(0.3, 1e-14)
+  expect Oklab(0, 0, 0).distance(Oklab(200, -300, 600)).is_near(700.0, 1e-12)
 }

@@ -40,6 +40,11 @@ test "hex that's written reads back the same" (pixel: [u8; 3]) {
   expect Srgb.from_hex(Srgb.to_hex(colour)) == colour
 }
 
+test "a short hex colour doubles each digit" {
+  digit = each(0..16).hex(1)
+  expect Srgb.to_hex(Srgb.from_hex("#{digit}0f") else panic("it's hex")) == "#{digit}{digit}00ff"
+}
+
 test "anything else isn't hex" {
   text = each("", "#", "123456", "#12345", "#1234", "#12345678", "#12g", "#+12", "#-12", "#é1")
   expect Srgb.from_hex(text) is none

@@ -46,6 +46,7 @@ test "linear light can be added and scaled" {
 test "adding and scaling don't clip" {
   light = LinearRgb<Srgb>(2, -3, 1e30)
   expect light.plus(LinearRgb<Srgb>(0.5, -1, 1e30)) == LinearRgb(2.5, -4, 2e30)
+  expect light.scaled(4.0) == LinearRgb(8, -12, 4e30)
   expect light.scaled(-4.0) == LinearRgb(-8, 12, -4e30)
 }
 
