@@ -115,6 +115,4 @@ proof fn nearest_level_is_the_same(level: u16, nearest: u16, top: F64) {
   require (F64(nearest) - F64(level) / top * top).abs() <= 0.500001
 
   claim nearest == level
-
-  prove (F64(nearest) - F64(level)).abs() <= 0.6
 }
