@@ -26,12 +26,15 @@
 - Transfer curves carry on above 1, and are mirrored below 0.
 - A white's x, y and 1 - x - y must each be at least 0.01. A white or a set of primaries that would
   magnify rounding errors more than 100 times is refused, and so is a white outside its primaries.
+  Primaries have to pass both as they're given and once they're scaled to add up to the white.
 - `Rec2020` uses BT.2020's own curve, and not a television's gamma of 2.4.
 - Converting to the same type changes nothing, not even a grey's hue or a hue beyond 360.
 - A colour whose chroma is within 1e-12 of its lightness, as a fraction, converts as a grey.
 - In a gradient, a grey takes the hue of the colour that it's mixed with.
 - Between opposite hues, `:shorter` increases and `:longer` decreases. Between equal hues, only
-  `:longer` makes a full turn.
+  `:longer` makes a full turn. Hues within 1e-6 degrees of equal, or of opposite, count as such.
 - Stops must be in order, and not all at one position. Two at the same position make a hard edge,
   where `at` gives the later colour, except at the gradient's start. `at` fails for NaN.
+- A hard edge adds no length for `even_samples`, and a sample that falls on one has the later
+  colour. A gradient with no length at all is sampled by position.
 - Asking a gradient for one sample gives its first colour.

@@ -39,7 +39,7 @@ own. There's no alpha.
 | Call | What it does |
 |-|-|
 | `colour.to<T>()` | Converts, adapting by the Bradford method if the white points differ. It never clips. |
-| `colour.is_inside<S>()` | Says whether S can show the colour, give or take 1e-12 of rounding. |
+| `colour.is_inside<S>()` | Says whether S can show the colour, give or take 1e-12 of its largest linear channel. |
 | `colour.fit<S>()` | Maps the colour into S's gamut, as an `Rgb<S>`. |
 | `colour.distance(other)` | Measures their difference in Oklab. |
 | `colour.adapted(from, to)` | Changes the white balance, as in `adapted(White.new(0.4476, 0.4074), D65.white)`. |
@@ -48,10 +48,11 @@ own. There's no alpha.
 | `Srgb.from_hex(text)`, `Srgb.to_hex(rgb)` | The same for `#rrggbb`. It also reads `#rgb`. |
 
 ## Gamut mapping
-`fit` leaves a colour that's inside as it is. Any other keeps its lightness and hue, and gets the
-most chroma that fits. If it's as light as white or as dark as black, it becomes that. Lightness and
-hue are Oklab's, or CIELAB's with `fit<S>(:cielab(D50.white))`. NaN, infinity, and numbers so large
-that they overflow fail with `NotFinite`.
+`fit` leaves a colour that's inside as it is, and only trims one that's within `is_inside`'s
+allowance. Any other keeps its lightness and hue, and gets the most chroma that fits. If it's as
+light as white or as dark as black, it becomes that. Lightness and hue are Oklab's, or CIELAB's with
+`fit<S>(:cielab(D50.white))`. NaN, infinity, and numbers so large that they overflow fail with
+`NotFinite`.
 
 Holding hue exactly has a price where a gamut is dented. In Oklab that's at sRGB's pure blue, where
 a colour that's just outside can lose about 15% of its chroma, which may show as an edge in a smooth
@@ -116,24 +117,43 @@ space stops the build, or fails if it's made at run time.
 - A grey has no meaningful hue, so converting it from another type gives it a hue of 0.
 - Outside the gamut, a colour may have chroma at an HSL lightness of exactly 0 or 1, or an HSV value
   of exactly 0. Its saturation is then infinite, and it doesn't come back.
-- `fit` holds hue to 1e-6 degrees, and lightness to 1e-6. Next to white, where the chroma that's left
-  is under 0.0001 of the lightness, rounding turns the hue by more, in proportion.
+- `fit` holds hue to 1e-6 degrees, and lightness to 1e-6. Next to white, where the chroma that's
+  left is under 0.0001 of the lightness, rounding turns the hue by more, in proportion.
 - A few imaginary colours, which leave one of Oklab's three cones with no light, keep their Oklab
   coordinates only to 1e-4. The figures for hue and lightness don't cover those.
 
 ## What's proved
-- Whatever `fit` returns has every channel from 0 to 1. A colour that converts to such channels gets
-  exactly those, and mapping twice equals mapping once. This holds for any profile, including yours.
-- A colour that's outside becomes white if its lightness is white's or more, and black if it's 0 or
-  less. Mapping fails only if the colour isn't finite in the perceptual space.
-- `at`, `samples` and `even_samples` give exactly a gradient's end colours at its ends.
-- `to_8_bit` and `to_16_bit` accept all channels from 0 to 1, and refuse any that's outside by more
-  than about half a level.
+The proofs about mapping and stops take a conversion's answer as given. That it's the right answer
+is only tested.
+
+- **Mapping,** by `fit` or `fit_profile`, from any colour type and to any profile, including yours:
+  - Every channel of the answer is from 0 to 1. A colour that converts to such channels gets exactly
+    those, and mapping the answer again changes nothing.
+  - `is_inside` allows for just the 1e-12 that's stated above. A colour that needs that allowance
+    only has its stray channels set to 0 or 1.
+  - Any other colour becomes white if its lightness is white's or more, and black if it's 0 or less.
+    Mapping it fails exactly when it isn't finite in the perceptual space.
+- **Gradients:** `at`, `samples` and `even_samples` give exactly the end colours at the ends.
+  `with_stops` accepts exactly those lists that have two stops or more, in order over a finite
+  length above zero, whose colours are finite in the mixing space. `Gradient.new` spaces its colours
+  evenly.
+- **Light:** `plus` and `scaled` add and multiply each channel, and never clip it.
+- **Pixels:** `to_8_bit` and `to_16_bit` accept all channels from 0 to 1, round to the nearest
+  level, and refuse any channel that's outside by more than about half a level. Every pixel that's
+  read is inside, and is written back the same. The lowest and highest levels are exactly 0 and 1.
 - The package doesn't panic, unless memory runs out.
 
-The compiler keeps the colour types apart. The rest is only tested: that conversions agree with
-published values and don't clip, the tolerances, that greys stay grey, `is_inside`, which
-definitions and stops are accepted, and the colours between a gradient's ends. So is the search in
-`fit`. Its answer is inside because it's finally limited to 0 to 1. That this only trims rounding
-errors, and that hue, lightness and the most chroma are kept, is tested against a plain scan of
-chromas.
+## What's only tested
+| What | How |
+|-|-|
+| Each type means its own space, and neither converting nor `adapted` clips | Against published values, and against a plain model of the standards in tests/model.tests, with colours far outside every gamut |
+| The tolerances, and that white and grey stay so | In the built-in spaces, and in random profiles |
+| The search in `fit` keeps hue, lightness and the most chroma | Against a plain scan of chromas. The proof that its answer is inside rests on a final limit to 0 to 1, so only this shows that the limit trims no more than rounding errors |
+| The colours between a gradient's ends | Against a plain model, for every hue path and kind of space. `even_samples` is tested by measuring its steps |
+| Which whites, primaries and curves are accepted, and what counts as a grey or as equal hues | From just inside and just outside each limit |
+| Hex, `distance`, and that `Gradient.new` and `even_samples` accept what they should | By examples and generated inputs |
+| Mixing up two colour types, or an invalid definition, stops the build | The compiler enforces it, and test/misuse.sh checks that it does |
+
+A definition that's made at run time is checked then, by `White.new`, `Transfer.new` and
+`Profile.new`. To check everything, run `stet prove --thorough` and `stet test --thorough
+--scripts`.
