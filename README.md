@@ -128,7 +128,7 @@ is only tested.
 
 - **Mapping,** by `fit` or `fit_profile`, from any colour type and to any profile, including yours:
   - Every channel of the answer is from 0 to 1. A colour that converts to such channels gets exactly
-    those, and mapping the answer again changes nothing.
+    those, and calling `fit` on its own answer changes nothing.
   - `is_inside` allows for just the 1e-12 that's stated above. A colour that needs that allowance
     only has its stray channels set to 0 or 1.
   - Any other colour becomes white if its lightness is white's or more, and black if it's 0 or less.
