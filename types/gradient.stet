@@ -49,7 +49,10 @@ pub fn Gradient.new(colours: [C], through: Space, hue: HuePath = :shorter) -> Gr
   stops = List.filled_by(colours.size, i => Stop { position: F64(i) / last, colour: colours[i] })
 
   // The proof needs this apart from the rest, since it depends on a division being exact.
-  prove if stops.size >= 2 { stops[0].position == 0.0 and stops[stops.size - 1].position == 1.0 }
+  prove if stops.size >= 2 {
+    stops[0].position == 0.0 and stops[stops.size - 1].position == 1.0
+  }
+
   Gradient.with_stops(stops, through, hue)
 }
 
