@@ -171,6 +171,16 @@ test "an even sample that falls on a hard edge has the later colour" {
   expect error(gradient.even_samples(3)[1], [0.0; 3]) < 1e-9
 }
 
+test "a legend from 0 to 100 has the later colour at a hard edge at 29" {
+  legend = grey_ramp([(0.0, 0.0), (29.0, 0.0), (29.0, 1.0), (100.0, 1.0)])
+  expect legend.samples(101)[29] == Oklab(1, 0, 0)
+}
+
+test "the middle of an even scale has the later colour, where two equal halves meet at an edge" {
+  scale = grey_ramp([(0.0, 0.0), (1.0, 0.2), (1.0, 0.5), (2.0, 0.7)])
+  expect scale.even_samples(3)[1] == Oklab(0.5, 0, 0)
+}
+
 test "a gradient that only has hard edges is sampled by position" {
   gradient = grey_ramp([(0.0, 0.0), (1.0, 0.0), (1.0, 1.0), (3.0, 1.0)])
   expect gradient.even_samples(5).map(sample => sample.lightness) == [0.0, 0.0, 1.0, 1.0, 1.0]
