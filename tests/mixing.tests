@@ -132,3 +132,26 @@ test "a mix never strays beyond its two stops, which could take it out of a gamu
     expect colour.red == 1.0 and colour.green == steady and low <= colour.blue <= high
   }
 }
+
+// The gradient runs over a whole number of steps, in a unit such as tenths, and has a hard edge on
+// one of them. Its lightness rises by the same amount in each step, so both calls should agree.
+test "a sample that falls on a hard edge has the later colour, in any units" (seed: Int) {
+  var rng = random.new(seed)
+  (first, per_unit) = (rng.below(400) - 200, [1.0, 10.0, 100.0, 255.0][rng.below(4)])
+  steps = 2 + rng.below(200)
+  edge = 1 + rng.below(steps - 1)
+  rise = 0.5 / F64(steps)
+  stops = [(0, 0.0), (edge, 0.0), (edge, 0.5), (steps, 0.5)].map(((step, jump)) => Stop {
+    position: F64(first + step) / per_unit,
+    colour: Oklab(jump + F64(step) * rise, 0, 0),
+  })
+
+  gradient = Gradient.with_stops(stops, Oklab.space)
+  for samples in [gradient.samples(steps + 1), gradient.even_samples(steps + 1)] {
+    expect samples[edge] == stops[2].colour
+    for step, sample in samples {
+      jump = if step < edge { 0.0 } else { 0.5 }
+      expect error(sample, [jump + F64(step) * rise, 0.0, 0.0]) < 1e-4
+    }
+  }
+}
