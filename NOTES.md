@@ -35,6 +35,8 @@
   `:longer` makes a full turn. Hues within 1e-6 degrees of equal, or of opposite, count as such.
 - Stops must be in order, and not all at one position. Two at the same position make a hard edge,
   where `at` gives the later colour, except at the gradient's start. `at` fails for NaN.
-- A hard edge adds no length for `even_samples`, and a sample that falls on one has the later
-  colour. A gradient with no length at all is sampled by position.
+- A sample that falls on a stop, give or take 1e-12 of the gradient's length, has exactly that
+  stop's colour. On a hard edge, it has the later one.
+- A hard edge adds no length for `even_samples`. A gradient with no length at all is sampled by
+  position.
 - Asking a gradient for one sample gives its first colour.

@@ -38,7 +38,7 @@ internal fn Blend.at(self, form: Form, share: F64) -> Triple {
 }
 
 // The limits stop rounding from going past an end, which could be the edge of a gamut.
-internal fn mix(from: F64, to: F64, share: F64) -> F64 {
+fn mix(from: F64, to: F64, share: F64) -> F64 {
   (from * (1.0 - share) + to * share).clamp(min(from, to), max(from, to))
 }
 

@@ -11,7 +11,7 @@ part types/rgb
 part types/run_time
 part types/xyz
 
-import ./blend { Blend, mix }
+import ./blend { Blend }
 import ./gamut { is_finite, is_in_cube, is_showable, is_trimmed, meets_white_and_black }
 import ./matrix { map_three }
 import ./perceptual

@@ -2,7 +2,7 @@
 
 import colourspace {
   Colour, D50, D65, Gradient, Hsl, Hsv, HuePath, Illuminant, InvalidWhite, Lab, Lch, Oklab, Oklch,
-  Primaries, Profile, Rgb, Srgb, Transfer, White,
+  Primaries, Profile, Rgb, Srgb, Stop, Transfer, White,
 }
 import ./helpers { hue_gap }
 import ./model { Curve, Display, Meaning }
@@ -111,4 +111,13 @@ test "primaries are accepted if they surround the white, and magnify errors at m
   }
 
   expect straddles_the_limit(triangle_scores) and straddles_the_limit(space_scores)
+}
+
+test "a sample falls on a stop that's within 1e-12 of the gradient's length" {
+  (gap, is_on_stop) = each((0.99e-12, true), (1.01e-12, false))
+  edge = 500.0 + each(-1000.0, 1000.0) * gap
+  stops = [(0.0, 0.0), (edge, 0.25), (edge, 0.5), (1000.0, 1.0)].map(
+    ((position, lightness)) => Stop { position, colour: Oklab(lightness, 0, 0) }
+  )
+  expect (Gradient.with_stops(stops, Oklab.space).samples(3)[1] == Oklab(0.5, 0, 0)) == is_on_stop
 }

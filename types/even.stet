@@ -18,10 +18,8 @@ pub fn Gradient.even_samples(self, count: Size) -> List<C> fails NotFinite {
 
   // This doesn't go by positions, since two stops may be too close to have any between them.
   @spread(count, share => {
-    piece = lengths[1..lengths.size - 1].partition_point(length => length / total <= share)
-    (start, end) = (lengths[piece] / total, lengths[piece + 1] / total)
-    pieces = F64(piece % pieces_per_blend) + (share - start) / (end - start)
-    @colour_in(piece / pieces_per_blend, share_after(pieces))
+    (piece, fraction) = locate(lengths, share)
+    @colour_in(piece / pieces_per_blend, share_after(F64(piece % pieces_per_blend) + fraction))
   })
 }
 

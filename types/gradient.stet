@@ -2,6 +2,10 @@
 
 part of colourspace
 
+// A sample that's within this share of a gradient's length from a stop falls on that stop.
+// Otherwise rounding would decide which side of a hard edge it's on.
+const stop_tolerance = 1e-12
+
 // A colour, and where a gradient has it. The position is in any unit, such as a chart's own.
 pub data Stop<C: Colour> { position: F64, colour: C }
 
@@ -104,7 +108,11 @@ pub fn Gradient.at(self, position: F64) -> C fails NotFinite {
 pub fn Gradient.samples(self, count: Size) -> List<C> {
   claim @is_spanned_by(result, count)
 
-  @spread(count, share => @colour_at(mix(@first().position, @last().position, share)))
+  lengths = @stops.map(stop => stop.position - @first().position)
+  @spread(count, share => {
+    (index, fraction) = locate(lengths, share)
+    @colour_in(index, fraction)
+  })
 }
 
 // There are `count` samples, and they begin and end on the gradient's end colours.
@@ -127,6 +135,20 @@ fn Gradient.spread(self, count: Size, colour_for: fn(F64) -> C) -> List<C> {
     if i == count - 1 { return @last().colour }
     colour_for(F64(i) / F64(count - 1))
   })
+}
+
+// Takes the length of a path at its start, and at the end of each of its pieces. Returns the piece
+// that a share of the whole length falls in, and the fraction of that piece that it has covered.
+fn locate(lengths: [F64], share: F64) -> (Int, F64) {
+  require lengths.size >= 2
+
+  claim 0 <= result.0 < lengths.size - 1
+
+  total = lengths[lengths.size - 1]
+  inner = lengths[1..lengths.size - 1]
+  piece = inner.partition_point(length => length / total <= share + stop_tolerance)
+  (start, end) = (lengths[piece] / total, lengths[piece + 1] / total)
+  (piece, if share - start <= stop_tolerance { 0.0 } else { (share - start) / (end - start) })
 }
 
 fn Gradient.colour_at(self, position: F64) -> C {
