@@ -126,11 +126,13 @@ test "any two colours or more are accepted, and are spread evenly" (pixels: List
   expect Gradient.new(colours, Oklch.space).samples(colours.size) == colours
 }
 
+fn sorted_steps<C: Colour>(colours: [C]) -> List<F64> {
+  List.filled_by(colours.size - 1, i => colours[i].distance(colours[i + 1])).sorted_by(step => step)
+}
+
 // The largest step between neighbours, as a multiple of the smallest.
 fn unevenness<C: Colour>(colours: [C]) -> F64 {
-  steps = List
-    .filled_by(colours.size - 1, i => colours[i].distance(colours[i + 1]))
-    .sorted_by(step => step)
+  steps = sorted_steps(colours)
   steps[steps.size - 1] / steps[0]
 }
 
@@ -144,6 +146,24 @@ test "even samples are within 1% of even, in any space and even from black" {
       expect unevenness(samples) < 1.01
     }
   }
+}
+
+// The longest step between neighbours, as a multiple of the middling one. The shortest says little,
+// since a step that cuts a corner of the path is rightly shorter.
+fn longest_step<C: Colour>(colours: [C]) -> F64 {
+  steps = sorted_steps(colours)
+  steps[steps.size - 1] / steps[steps.size / 2]
+}
+
+// The first path turns a corner at each primary. The second passes through imaginary colours that
+// leave one of Oklab's cones dark, where a tiny part of the mix covers a long distance.
+test "even samples have no long step where the path changes speed abruptly" {
+  (from, to, space) = each(
+    (Rgb<Srgb>(0, 1, 0.25), Rgb<Srgb>(0.75, 0.25, 0.25), Hsv<Srgb>.space),
+    (Rgb<Srgb>(0.25, 0.5, 0.25), blue, Lch<D50>.space),
+  )
+
+  expect longest_step(Gradient.new([from, to], space).even_samples(256)) < 1.01
 }
 
 test "even samples make up for stops that are badly spread" {
