@@ -2,6 +2,7 @@ import colourspace {
   Colour, D50, Gradient, Hsl, Hsv, HuePath, Lch, LinearRgb, NotFinite, Oklab, Oklch, Rgb, Space,
   Srgb, Stop,
 }
+import random
 import ./helpers { error, hue_gap }
 
 const black = Rgb<Srgb>(0, 0, 0)
@@ -165,6 +166,23 @@ test "even samples have no long step where the path changes speed abruptly" {
 
   expect longest_step(Gradient.new([from, to], space).even_samples(256)) < 1.01
 }
+
+// Channels in quarters make black, white, greys and the gamut's edges common. A path has at most
+// seven corners, which are HSL's six primary and secondary hues and its lightness of one half.
+test "any path's even samples are within 1% of even, but for those that cut a corner" (
+  seed: Int,
+  path: HuePath,
+) {
+  var rng = random.new(seed)
+  ends = List.filled_by(2, _ => Rgb<Srgb>(quarter(edit rng), quarter(edit rng), quarter(edit rng)))
+  if ends[0] == ends[1] { return }
+
+  samples = Gradient.new(ends, spaces[rng.below(spaces.size)], path).even_samples(256)
+  steps = sorted_steps(samples)
+  expect longest_step(samples) < 1.01 and steps[7] > 0.99 * steps[steps.size / 2]
+}
+
+fn quarter(edit rng: random.Rng) -> F64 { F64(rng.below(5)) / 4.0 }
 
 test "even samples make up for stops that are badly spread" {
   greys = [Oklab(0.1, 0, 0), Oklab(0.2, 0, 0), Oklab(0.2, 0, 0), Oklab(0.9, 0, 0)]
