@@ -72,6 +72,9 @@ A gradient takes and gives colours of one type, and mixes them in the space that
 | `samples(count)` | Gives colours at evenly spaced positions. |
 | `even_samples(count)` | Gives colours at even steps of `distance` along the path. |
 
+For 256 samples between two sRGB colours, the steps of `even_samples` are equal to within 1%, except
+that one is shorter where it cuts a corner of the path.
+
 A path may leave the gamut between two colours that are inside, so `fit` the samples before you show
 them. Those that it moves are no longer quite evenly spaced.
 
