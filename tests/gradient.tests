@@ -1,6 +1,6 @@
 import colourspace {
-  Colour, D50, Gradient, Hsl, Hsv, HuePath, Lch, LinearRgb, NotFinite, Oklab, Oklch, Rgb, Space,
-  Srgb, Stop,
+  AdobeRgb, Colour, D50, Gradient, Hsl, Hsv, HuePath, Lch, LinearRgb, NotFinite, Oklab, Oklch, Rgb,
+  Space, Srgb, Stop,
 }
 import random
 import ./helpers { error, hue_gap }
@@ -69,6 +69,11 @@ test "hues that differ only by rounding don't make a rainbow" {
   gradient =
     Gradient.new([red, dark_red], Oklch.space, each(HuePath.increasing, HuePath.decreasing))
   expect hue_gap(gradient.at(0.5).to<Oklch>().hue, red.to<Oklch>().hue) < 1e-6
+}
+
+test "nor do they on a curve with no toe, which magnifies that rounding" {
+  gradient = Gradient.new([red, Rgb<Srgb>(0.5, 0, 0)], Hsl<AdobeRgb>.space, :increasing)
+  expect Srgb.to_hex(gradient.at(0.5).fit<Srgb>()) == "#c00000"
 }
 
 test "a grey takes the hue of the other end" {
