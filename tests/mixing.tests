@@ -2,10 +2,10 @@
 
 import colourspace {
   Colour, D50, D65, DisplayP3, Gradient, Hsl, Hsv, HuePath, Lab, Lch, LinearRgb, Oklab, Oklch, Rgb,
-  Srgb, Stop, Xyz,
+  Space, Srgb, Stop, Xyz,
 }
 import random
-import ./helpers { between, error, hue_gap }
+import ./helpers { any_profile, between, error, hue_gap }
 
 // The angle that a path turns through, between two hues that are from 0 up to 360.
 fn turn(from: F64, to: F64, path: HuePath) -> F64 {
@@ -114,6 +114,26 @@ test "each path takes its way between any two hues, even if they're equal or opp
       check_hues<Hsv<Srgb>>(0, F64(from), F64(to), path)
     }
   }
+}
+
+// Both colours have a dark channel, as any fully saturated one does, and have been converted, so
+// that channel holds rounding errors. The second has the same hue as the first, or the opposite.
+test "equal and opposite hues take their documented way in any profile's HSL and HSV" (
+  seed: Int,
+  path: HuePath,
+) {
+  var rng = random.new(seed)
+  profile = any_profile(edit rng)
+  space = [Space.hsl(profile), Space.hsv(profile)][rng.below(2)]
+  from = F64(rng.below(12)) * 30.0
+  to = (from + F64(rng.below(2)) * 180.0).floor_mod(360.0)
+  colours = [from, to].map(hue => {
+    Xyz<D65>.from_space(Space.hsv(profile), [hue, 1.0, between(edit rng, 0.5, 1.0)])
+  })
+
+  // The ways differ by at least 180 degrees there. On the steepest curves, rounding is worth a few.
+  halfway = Gradient.new(colours, space, path).at(0.5).to_space(space)[0]
+  expect hue_gap(halfway, from + turn(from, to, path) / 2.0) < 10.0
 }
 
 test "the path is the shorter one unless it's given" {
