@@ -32,7 +32,8 @@
 - A colour whose chroma is within 1e-12 of its lightness, as a fraction, converts as a grey.
 - In a gradient, a grey takes the hue of the colour that it's mixed with.
 - Between opposite hues, `:shorter` increases and `:longer` decreases. Between equal hues, only
-  `:longer` makes a full turn. Hues within 1e-6 degrees of equal, or of opposite, count as such.
+  `:longer` makes a full turn. Hues within 1e-6 degrees of equal, or of opposite, count as such. In
+  HSL and HSV, that's judged as if a linear channel under 1e-12 of the largest were 0.
 - Stops must be in order, and not all at one position. Two at the same position make a hard edge,
   where `at` gives the later colour, except at the gradient's start. `at` fails for NaN.
 - A sample that falls on a stop, give or take 1e-12 of the gradient's length, has exactly that

@@ -2,6 +2,7 @@
 
 import ./form { Form }
 import ./matrix { Triple, map_three }
+import ./space { Space }
 
 // Which way a gradient goes round the hue circle. Between opposite hues, `shorter` increases and
 // `longer` decreases. Between equal ones, only `longer` makes a full turn.
@@ -13,7 +14,8 @@ const hue_tolerance = 1e-6
 
 internal type Blend { from: Triple, to: Triple }
 
-internal fn Blend.new(form: Form, from: Triple, to: Triple, path: HuePath) -> Blend {
+internal fn Blend.new(space: Space, from: Triple, to: Triple, path: HuePath) -> Blend {
+  form = space.form
   var blend = Blend { from, to }
   hue = form.hue_position() else return blend
 
@@ -23,8 +25,12 @@ internal fn Blend.new(form: Form, from: Triple, to: Triple, path: HuePath) -> Bl
   } else if form.is_grey(to) {
     blend.to[hue] = from[hue]
   } else {
-    blend.from[hue] = from[hue].floor_mod(360.0)
-    blend.to[hue] = blend.from[hue] + path.turn(to[hue].floor_mod(360.0) - blend.from[hue])
+    (start, end) = (from[hue].floor_mod(360.0), to[hue].floor_mod(360.0))
+
+    // The way round is chosen as if there were no rounding, and then leads to the very hue given.
+    turn = path.turn((end - space.hue_error(to)) - (start - space.hue_error(from)))
+    blend.from[hue] = start
+    blend.to[hue] = end + 360.0 * ((start + turn - end) / 360.0).round()
   }
 
   blend

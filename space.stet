@@ -2,11 +2,14 @@
 
 import ./basis { Basis }
 import ./form { Form }
-import ./matrix { Triple, map_three }
+import ./matrix { Triple, magnitude, map_three }
 import ./perceptual { Model, Perceptual }
 import ./profile { Profile }
 import ./transfer { Transfer }
 import ./white { White }
+
+// A linear channel that's within this fraction of the brightest one is dark, with rounding errors.
+const dark_tolerance = 1e-12
 
 // How coordinates stand for the linear light on a basis.
 type Encoding = linear | curved(Transfer) | perceptual(Model)
@@ -50,6 +53,20 @@ internal fn convert(from: Space, to: Space, coordinates: Triple) -> Triple {
   }
 
   to.form.from_rectangular(values)
+}
+
+// How many degrees the rounding in a dark channel has turned an HSL or HSV colour's hue. A curve
+// with no toe magnifies that rounding, as Adobe RGB's does from 1e-16 to 5e-8.
+internal fn Space.hue_error(self, coordinates: Triple) -> F64 {
+  if @form is not (:hsl | :hsv) { return 0.0 }
+
+  channels = @form.to_rectangular(coordinates)
+  light = @encoding.decode(channels)
+  dark = dark_tolerance * magnitude(light)
+  if not light.any(channel => channel.abs() < dark) { return 0.0 }
+
+  cleaned = map_three([0, 1, 2], i => if light[i].abs() < dark { 0.0 } else { channels[i] })
+  @form.from_rectangular(channels)[0] - @form.from_rectangular(cleaned)[0]
 }
 
 fn Encoding.decode(self, coordinates: Triple) -> Triple {

@@ -1,8 +1,8 @@
 // The limits that NOTES.md states, each from just inside and just outside.
 
 import colourspace {
-  Colour, D50, D65, Gradient, Hsl, Hsv, HuePath, Illuminant, InvalidWhite, Lab, Lch, Oklab, Oklch,
-  Primaries, Profile, Rgb, Srgb, Stop, Transfer, White,
+  AdobeRgb, Colour, D50, D65, Gradient, Hsl, Hsv, HuePath, Illuminant, InvalidWhite, Lab, Lch,
+  LinearRgb, Oklab, Oklch, Primaries, Profile, Rgb, Srgb, Stop, Transfer, White,
 }
 import ./helpers { hue_gap }
 import ./model { Curve, Display, Meaning }
@@ -120,4 +120,12 @@ test "a sample falls on a stop that's within 1e-12 of the gradient's length" {
     ((position, lightness)) => Stop { position, colour: Oklab(lightness, 0, 0) }
   )
   expect (Gradient.with_stops(stops, Oklab.space).samples(3)[1] == Oklab(0.5, 0, 0)) == is_on_stop
+}
+
+test "a linear channel under 1e-12 of the largest has no say in the way round the hue circle" {
+  (share, is_dark) = each((0.99e-12, true), (1.01e-12, false))
+  level = each(1.0, 1e-6)
+  colours = [LinearRgb<AdobeRgb>(level, 0, 0), LinearRgb<AdobeRgb>(level, 0, share * level)]
+  halfway = Gradient.new(colours, Hsv<AdobeRgb>.space, :increasing).at(0.5).to<Hsv<AdobeRgb>>()
+  expect hue_gap(halfway.hue, if is_dark { 0.0 } else { 180.0 }) < 1e-3
 }

@@ -78,8 +78,7 @@ pub fn Gradient.with_stops(stops: [Stop<C>], through: Space, hue: HuePath = :sho
   points = stops.map(stop => convert(C.space, through, stop.colour.coordinates()))
   if not points.all(point => point.all(value => value.is_finite())) { fail :not_finite }
 
-  blends =
-    List.filled_by(points.size - 1, i => Blend.new(through.form, points[i], points[i + 1], hue))
+  blends = List.filled_by(points.size - 1, i => Blend.new(through, points[i], points[i + 1], hue))
   Gradient { stops: copy stops, space: through, blends }
 }
 
