@@ -29,6 +29,10 @@ test "HSL's saturation is relative to the room that's left near black and white"
   expect Rgb<Srgb>(1, 0.75, 0.75).to<Hsl<Srgb>>() == Hsl(0, 1, 0.875)
 }
 
+test "a red that's inside the gamut has a saturation of no more than 1" {
+  expect Rgb<Srgb>.from_8_bit([255, 21, 21]).to<Hsl<Srgb>>().saturation == 1.0
+}
+
 test "a hue may be any angle" {
   hue = 30.0 + 360.0 * each(-1.0, 1.0, 1e12)
   expect Oklch(0.5, 0.1, hue).to<Oklab>() == Oklch(0.5, 0.1, 30).to<Oklab>()
