@@ -33,6 +33,21 @@ test "a red that's inside the gamut has a saturation of no more than 1" {
   expect Rgb<Srgb>.from_8_bit([255, 21, 21]).to<Hsl<Srgb>>().saturation == 1.0
 }
 
+// A channel of 0 or 1 puts the colour on the gamut's surface, where saturation is at its limit.
+test "HSL's and HSV's ranges of 0 to 1 hold the gamut's colours, and lead back inside" (
+  pixel: [u16; 3],
+) {
+  var channels = Rgb<Srgb>.from_16_bit(pixel).coordinates()
+  channels[each(0..3)] = each(0.0, 1.0)
+  colour = Rgb<Srgb>.from_coordinates(channels)
+  (hsl, hsv) = (colour.to<Hsl<Srgb>>(), colour.to<Hsv<Srgb>>())
+  expect [hsl.saturation, hsl.lightness, hsv.saturation, hsv.value].all(x => 0.0 <= x <= 1.0)
+  for back in [hsl.to<Rgb<Srgb>>(), hsv.to<Rgb<Srgb>>()] {
+    expect back.coordinates().all(channel => 0.0 <= channel <= 1.0)
+      and error(back, channels) < 1e-14
+  }
+}
+
 test "a hue may be any angle" {
   hue = 30.0 + 360.0 * each(-1.0, 1.0, 1e12)
   expect Oklch(0.5, 0.1, hue).to<Oklab>() == Oklch(0.5, 0.1, 30).to<Oklab>()
