@@ -99,7 +99,11 @@ fn hsl_room(lightness: F64) -> F64 { 2.0 * min(lightness, 1.0 - lightness) }
 fn to_hsl(rgb: Triple) -> Triple {
   cone = Hexcone.of(rgb)
   lightness = cone.highest - cone.chroma / 2.0
-  [cone.hue, cone.saturation(hsl_room(lightness)), lightness]
+  saturation = cone.saturation(hsl_room(lightness))
+
+  // Inside the gamut, only the rounding of the lightness can take the saturation above 1.
+  is_inside = rgb.all(channel => 0.0 <= channel <= 1.0)
+  [cone.hue, if is_inside { min(saturation, 1.0) } else { saturation }, lightness]
 }
 
 fn from_hsl(hsl: Triple) -> Triple {
