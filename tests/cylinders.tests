@@ -92,6 +92,10 @@ test "chroma where HSL or HSV has room for none is an infinite saturation, and n
   expect Rgb<Srgb>(0, -0.25, 0).to<Hsv<Srgb>>().saturation == F64.infinity()
 }
 
+test "a red that's twice as bright as the gamut allows comes back from HSL" {
+  expect error(Rgb<Srgb>(2, 0, 0).to<Hsl<Srgb>>().to<Rgb<Srgb>>(), [2.0, 0.0, 0.0]) < 1e-15
+}
+
 test "an infinite chroma isn't a grey, even beside an infinite lightness" {
   expect Oklab(F64.infinity(), F64.infinity(), 0).to<Oklch>().chroma == F64.infinity()
 }
