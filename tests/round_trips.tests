@@ -74,6 +74,19 @@ test "channels from 0 to 1 come back within 1e-9, or 1e-6 on Adobe RGB's curve, 
   }
 }
 
+// Round numbers meet the ties and zeros in a formula, which random ones never do.
+test "round channels far outside the gamut come back too, and so do those that are barely not 0" {
+  steps = [1e-320, -1e-320, 1e-20, -1e-20].list() + List.filled_by(13, i => F64(i - 4) / 4.0)
+  for red in steps {
+    for green in steps {
+      for blue in steps {
+        expect keeps_channels<Srgb>([red, green, blue], 1e-9)
+        expect keeps_channels<AdobeRgb>([red, green, blue], 1e-6)
+      }
+    }
+  }
+}
+
 test "a hue comes back within 1e-6 degrees, even with a chroma of only 0.0001" (seed: Int) {
   var rng = random.new(seed)
   for chroma in [1e-4, 0.01, 0.1] {
