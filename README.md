@@ -118,8 +118,8 @@ space stops the build, or fails if it's made at run time.
 | The Oklch hue of a real colour, with lightness from 0.1 to 1 and chroma of at least 0.0001 | 1e-6 degrees |
 
 - A grey has no meaningful hue, so converting it from another type gives it a hue of 0.
-- Outside the gamut, a colour may have chroma at an HSL lightness of exactly 0 or 1, or an HSV value
-  of exactly 0. Its saturation is then infinite, and it doesn't come back.
+- Outside the gamut, saturation may be negative, and it's huge near an HSL lightness of 0 or 1, or
+  an HSV value of 0. Such a colour comes back, but `fit` it before you mix in HSL or HSV.
 - `fit` holds hue to 1e-6 degrees, and lightness to 1e-6. Next to white, where the chroma that's
   left is under 0.0001 of the lightness, rounding turns the hue by more, in proportion.
 - A few imaginary colours, which leave one of Oklab's three cones with no light, keep their Oklab

@@ -88,17 +88,24 @@ fn Hexcone.to_rgb(self) -> Triple {
   map_three(degrees_away, away => @highest - @chroma * (away / 60.0 - 1.0).clamp(0.0, 1.0))
 }
 
-// The chroma as a fraction of the most that there's room for. A colour outside the gamut may have
-// chroma where there's room for none, and its saturation is then infinite.
+// The chroma as a fraction of the most that there's room for.
 fn Hexcone.saturation(self, room: F64) -> F64 {
   if @chroma == 0.0 { 0.0 } else { @chroma / room }
+}
+
+// Outside the gamut, a colour may have chroma at black's level or white's, where there's room for
+// none. Moving the level by a rounding error makes its saturation finite, so that it can come back.
+fn Hexcone.clear_of(self, limit: F64, level: F64) -> F64 {
+  margin = F64.epsilon() * @chroma
+  if not (@chroma > 0.0 and (level - limit).abs() <= margin) { return level }
+  (limit + margin).nextafter(F64.infinity())
 }
 
 fn hsl_room(lightness: F64) -> F64 { 2.0 * min(lightness, 1.0 - lightness) }
 
 fn to_hsl(rgb: Triple) -> Triple {
   cone = Hexcone.of(rgb)
-  lightness = cone.highest - cone.chroma / 2.0
+  lightness = cone.clear_of(1.0, cone.clear_of(0.0, cone.highest - cone.chroma / 2.0))
   saturation = cone.saturation(hsl_room(lightness))
 
   // Inside the gamut, only the rounding of the lightness can take the saturation above 1.
@@ -114,7 +121,8 @@ fn from_hsl(hsl: Triple) -> Triple {
 
 fn to_hsv(rgb: Triple) -> Triple {
   cone = Hexcone.of(rgb)
-  [cone.hue, cone.saturation(cone.highest), cone.highest]
+  value = cone.clear_of(0.0, cone.highest)
+  [cone.hue, cone.saturation(value), value]
 }
 
 fn from_hsv(hsv: Triple) -> Triple {

@@ -87,9 +87,11 @@ test "HSL and HSV don't clip a colour that's outside the gamut" {
   expect error(colour.to<Hsv<Srgb>>().to<Rgb<Srgb>>(), colour.coordinates()) < 1e-15
 }
 
-test "chroma where HSL or HSV has room for none is an infinite saturation, and not lost" {
-  expect Rgb<Srgb>(1.25, 0.75, 1).to<Hsl<Srgb>>().saturation == F64.infinity()
-  expect Rgb<Srgb>(0, -0.25, 0).to<Hsv<Srgb>>().saturation == F64.infinity()
+test "chroma where HSL or HSV has room for none is a huge saturation, and isn't lost" {
+  hsl = Rgb<Srgb>(1.25, 0.75, 1).to<Hsl<Srgb>>()
+  hsv = Rgb<Srgb>(0, -0.25, 0).to<Hsv<Srgb>>()
+  expect hsl.saturation.abs() > 1e14 and error(hsl.to<Rgb<Srgb>>(), [1.25, 0.75, 1.0]) < 1e-15
+  expect hsv.saturation.abs() > 1e14 and error(hsv.to<Rgb<Srgb>>(), [0.0, -0.25, 0.0]) < 1e-15
 }
 
 test "a red that's twice as bright as the gamut allows comes back from HSL" {
