@@ -1,6 +1,6 @@
 import colourspace {
-  Colour, D50, D65, DisplayP3, Illuminant, Lch, Oklab, Oklch, Perceptual, Rgb, RgbSpace, Space,
-  Srgb, Xyz,
+  Colour, D50, D65, DisplayP3, Illuminant, Lch, Oklab, Oklch, Perceptual, Profile, Rgb, RgbSpace,
+  Space, Srgb, Transfer, Xyz,
 }
 import random
 import ./helpers { Tungsten, any_profile, between, error, hue_gap }
@@ -77,4 +77,10 @@ test "mapping into any profile that's accepted keeps lightness and hue, and stop
   is_at_edge =
     channels.any(channel => profile.transfer.decode(channel) < 1e-9 or channel > 1.0 - 1e-9)
   expect is_at_edge or chroma.is_near(lch[1], 1e-6)
+}
+
+test "a dark grey has no hue on a curve that leaves its toe very steeply" {
+  curve = Transfer.new(10.0, offset: 1.0, threshold: 2e-6)
+  hsv = Space.hsv(Profile.new(Srgb.profile.primaries, D65.white, curve))
+  expect Xyz<D65>.from_space(hsv, [0.0, 0.0, 3e-6]).to<Oklab>().to_space(hsv)[..2] == [0.0, 0.0]
 }
