@@ -51,3 +51,15 @@ pub fn any_profile(edit rng: random.Rng) -> Profile {
     return Profile.new(primaries, white, transfer) catch _ { continue }
   }
 }
+
+// Like any_profile, but its curve is at or near the limits, which even draws hardly ever reach.
+pub fn any_extreme_profile(edit rng: random.Rng) -> Profile {
+  profile = any_profile(edit rng)
+  loop {
+    gamma = [1.0, 10.0, between(edit rng, 1.0, 10.0)][rng.below(3)]
+    offset = [0.0, 1.0, 10.0.pow(between(edit rng, -6.0, 0.0))][rng.below(3)]
+    threshold = [0.0, 10.0.pow(between(edit rng, -9.0, 0.0))][rng.below(2)]
+    transfer = Transfer.new(gamma, offset, threshold) catch _ { continue }
+    return Profile.new(profile.primaries, profile.white, transfer)
+  }
+}

@@ -3,7 +3,7 @@ import colourspace {
   Space, Srgb, Transfer, Xyz,
 }
 import random
-import ./helpers { Tungsten, any_profile, between, error, hue_gap }
+import ./helpers { Tungsten, any_extreme_profile, any_profile, between, error, hue_gap }
 
 test "a profile acts at run time as its type does" {
   colour = Oklch(0.7, 0.35, 150)
@@ -83,4 +83,15 @@ test "a dark grey has no hue on a curve that leaves its toe very steeply" {
   curve = Transfer.new(10.0, offset: 1.0, threshold: 2e-6)
   hsv = Space.hsv(Profile.new(Srgb.profile.primaries, D65.white, curve))
   expect Xyz<D65>.from_space(hsv, [0.0, 0.0, 3e-6]).to<Oklab>().to_space(hsv)[..2] == [0.0, 0.0]
+}
+
+test "a grey of any level is grey in HSL and HSV, on any curve that's accepted" (seed: Int) {
+  var rng = random.new(seed)
+  profile = any_extreme_profile(edit rng)
+  for space in [Space.hsl(profile), Space.hsv(profile)] {
+    for power in 0..40 {
+      grey = Oklab.from_space(space, [0.0, 0.0, 0.5.powi(power)])
+      expect grey.to_space(space)[..2] == [0.0, 0.0]
+    }
+  }
 }
