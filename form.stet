@@ -43,6 +43,14 @@ internal fn Form.is_grey(self, c: Triple) -> Bool {
   @from_rectangular(@to_rectangular(c))[1] == 0.0
 }
 
+// Makes a grey's linear channels equal on their way to HSL or HSV, before a steep curve can magnify
+// their rounding errors into a hue.
+internal fn Form.settle_grey(self, light: Triple) -> Triple {
+  if self is not (:hsl | :hsv) { return light }
+  cone = Hexcone.of(light)
+  if cone.chroma == 0.0 { [cone.highest; 3] } else { light }
+}
+
 fn is_negligible(chroma: F64, lightness: F64) -> Bool {
   chroma.is_finite() and chroma <= grey_tolerance * lightness.abs()
 }

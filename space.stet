@@ -49,7 +49,8 @@ internal fn convert(from: Space, to: Space, coordinates: Triple) -> Triple {
 
   var values = from.form.to_rectangular(coordinates)
   if from.encoding != to.encoding or from.basis != to.basis {
-    values = to.encoding.encode(from.basis.change(to.basis, from.encoding.decode(values)))
+    light = from.basis.change(to.basis, from.encoding.decode(values))
+    values = to.encoding.encode(to.form.settle_grey(light))
   }
 
   to.form.from_rectangular(values)
