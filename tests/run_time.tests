@@ -1,6 +1,6 @@
 import colourspace {
-  Colour, D50, D65, DisplayP3, Illuminant, Lch, Oklab, Oklch, Perceptual, Profile, Rgb, RgbSpace,
-  Space, Srgb, Transfer, Xyz,
+  AdobeRgb, Colour, D50, D65, DisplayP3, Illuminant, Lch, Oklab, Oklch, Perceptual, Primaries,
+  ProPhoto, Profile, Rec2020, Rgb, RgbSpace, Space, Srgb, Transfer, White, Xyz,
 }
 import random
 import ./helpers { Tungsten, any_extreme_profile, any_profile, between, error, hue_gap }
@@ -92,6 +92,43 @@ test "a grey of any level is grey in HSL and HSV, on any curve that's accepted" 
     for power in 0..40 {
       grey = Oklab.from_space(space, [0.0, 0.0, 0.5.powi(power)])
       expect grey.to_space(space)[..2] == [0.0, 0.0]
+    }
+  }
+}
+
+// What's taken for a grey loses a chroma of up to 1e-12 in its encoded channels. A gamma of 10
+// makes that ten times as much light, and odd primaries may magnify it again.
+fn near_grey_error(profile: Profile, level: F64, channel: Int, tint: F64) -> F64 {
+  var channels = [level; 3]
+  channels[channel] *= 1.0 + tint
+  light = Xyz<D65>.from_space(Space.linear_rgb(profile), channels)
+  hsl = Space.hsl(profile)
+  error(Xyz<D65>.from_space(hsl, light.to_space(hsl)), light.coordinates())
+}
+
+test "a bright colour that's nearly grey comes back from any profile's HSL within 1e-8" (
+  seed: Int,
+) {
+  var rng = random.new(seed)
+  profile = any_extreme_profile(edit rng)
+  for step in -100..=100 {
+    expect near_grey_error(profile, 9.0, rng.below(3), F64(step) * 1e-13) <= 1e-8
+  }
+}
+
+// A search of odd profiles found this one, which is off by 1.7e-9.
+test "so it does with a gamma of 10 and a purple white" {
+  primaries = Primaries((-0.1458, -0.1899), (0.6291, 0.9467), (0.7288, -0.1855))
+  profile = Profile.new(primaries, White.new(0.4768, 0.2076), Transfer.new(10.0))
+  expect near_grey_error(profile, 8.0, each(0..3), each(-9.9e-12, 9.9e-12)) <= 1e-8
+}
+
+test "in a built-in profile, it comes back within 1e-9" {
+  profile =
+    each(Srgb.profile, DisplayP3.profile, AdobeRgb.profile, Rec2020.profile, ProPhoto.profile)
+  for step in -100..=100 {
+    for channel in 0..3 {
+      expect near_grey_error(profile, 9.0, channel, F64(step) * 1e-13) <= 1e-9
     }
   }
 }
