@@ -44,8 +44,8 @@ pub proof fn srgb_mapping_lands_inside_and_stays(colour: Rgb<DisplayP3>, holding
   }
 }
 
-pub proof fn gradients_begin_and_end_on_their_colours(
-  colours: [Rgb<Srgb>],
+pub proof fn gradients_begin_and_end_on_their_colours<C: Colour>(
+  colours: [C],
   through: Space,
   hue: HuePath,
   count: Size,
@@ -55,8 +55,10 @@ pub proof fn gradients_begin_and_end_on_their_colours(
   claim if Gradient.new(colours, through, hue) returns gradient {
     identical(gradient.at(0.0), colours[0])
       and identical(gradient.at(1.0), colours[colours.size - 1])
-      and identical(gradient.samples(count)[0], colours[0])
-      and identical(gradient.samples(count)[count - 1], colours[colours.size - 1])
+      and (if gradient.samples(count) returns samples {
+        identical(samples[0], colours[0])
+          and identical(samples[count - 1], colours[colours.size - 1])
+      })
       and if gradient.even_samples(count) returns even {
         identical(even[0], colours[0]) and identical(even[count - 1], colours[colours.size - 1])
       }
