@@ -56,7 +56,8 @@ light as white or as dark as black, it becomes that. Lightness and hue are Oklab
 
 Holding hue exactly has a price where a gamut is dented. In Oklab that's at sRGB's pure blue, where
 a colour that's just outside can lose about 15% of its chroma, which may show as an edge in a smooth
-wide-gamut blue. CIELAB has its dent at bright yellow instead.
+wide-gamut blue. Even #0000ff, once it's rounded to 16-bit ProPhoto, maps back to #0031e5. CIELAB
+has its dent at bright yellow instead, where Display P3's yellow loses 80% and becomes #fff9c6.
 
 In bench/main.stet, mapping an 8-bit Display P3 pixel to sRGB took about 0.25 µs on one core if it
 was inside, and 0.8 µs if it wasn't.
@@ -127,9 +128,12 @@ space stops the build, or fails if it's made at run time.
 
 ## What's proved
 The proofs about mapping and stops take a conversion's answer as given. That it's the right answer
-is only tested.
+is only tested. Those about `fit_profile`, mapping twice and a gradient's ends are for any colour
+type and profile, including yours. The rest of those about `fit`, `is_inside`, stops and 8-bit
+pixels are made for the sRGB and Display P3 types that this package's programs use, though every
+type runs the same code.
 
-- **Mapping,** by `fit` or `fit_profile`, from any colour type and to any profile, including yours:
+- **Mapping,** by `fit` or `fit_profile`:
   - Every channel of the answer is from 0 to 1. A colour that converts to such channels gets exactly
     those, and calling `fit` on its own answer changes nothing.
   - `is_inside` allows for just the 1e-12 that's stated above. A colour that needs that allowance
@@ -150,9 +154,9 @@ is only tested.
 | What | How |
 |-|-|
 | Each type means its own space, and neither converting nor `adapted` clips | Against published values, and against a plain model of the standards in tests/model.tests, with colours far outside every gamut |
-| The tolerances, and that white and grey stay so | In the built-in spaces, and in random profiles |
+| The tolerances, and that white and grey stay so | In the built-in spaces, and in random profiles, some at the limits of what's accepted |
 | The search in `fit` keeps hue, lightness and the most chroma | Against a plain scan of chromas. The proof that its answer is inside rests on a final limit to 0 to 1, so only this shows that the limit trims no more than rounding errors |
-| The colours between a gradient's ends | Against a plain model, for every hue path and kind of space. `even_samples` is tested by measuring its steps |
+| The colours between a gradient's ends | Against a plain model, for every hue path and kind of space. `even_samples` is tested by measuring its steps, and samples on hard edges in random units |
 | Which whites, primaries and curves are accepted, and what counts as a grey or as equal hues | From just inside and just outside each limit |
 | Hex, `distance`, and that `Gradient.new` and `even_samples` accept what they should | By examples and generated inputs |
 | Mixing up two colour types, or an invalid definition, stops the build | The compiler enforces it, and test/misuse.sh checks that it does |

@@ -69,6 +69,12 @@ test "near yellow, where CIELAB's ray enters sRGB twice, the outer part is used"
   expect Lch<D65>(96.5, 120, 102.5).fit<Srgb>(:cielab(D65.white)).to<Lch<D65>>().chroma > 95.0
 }
 
+test "the dents cost what README.md says" {
+  saved = Rgb<ProPhoto>.from_16_bit(Rgb<Srgb>(0, 0, 1).to<Rgb<ProPhoto>>().to_16_bit())
+  expect Srgb.to_hex(saved.fit<Srgb>()) == "#0031e5"
+  expect Srgb.to_hex(Rgb<DisplayP3>(1, 1, 0).fit<Srgb>(:cielab(D50.white))) == "#fff9c6"
+}
+
 test "a colour that's inside is unchanged" (pixel: [u16; 3]) {
   colour = Rgb<Srgb>.from_16_bit(pixel)
   expect colour.fit<Srgb>() == colour
