@@ -1,32 +1,25 @@
 # Notes
 
 ## Open questions about the spec
-- **May gamut mapping bend hue a little, to keep more chroma?** The spec says that hue is held, so
-  it is held exactly. That has a price near sRGB's pure blue, where the gamut has a dent as Oklab
-  sees it: a blue that's only just outside can lose about 15% of its chroma. Rounding to a file's
-  levels is enough, so #0000ff saved as 16-bit ProPhoto comes back as #0031e5. With CIELAB held,
-  Display P3's yellow becomes a pale #fff9c6. The alternative is CSS's, which clips a colour if the
-  change can't be seen, and so gives up README.md's 1e-6 degrees.
-- **What should mapping do with NaN or infinity?** It "always lands inside", but such a value isn't
-  a colour, and any answer would be a silent guess. So mapping fails with `NotFinite`. So does a
-  finite colour whose light overflows, such as an sRGB channel of 1e130, which could be white
-  instead.
-- **Should a gradient refuse to mix in HSL or HSV if a stop is outside that gamut?** It mixes the
-  coordinates as they are. Such a stop's saturation may be negative or huge, so the colours on the
-  way can have the opposite hue, or be far outside. Refusing would also stop the many wide-gamut
-  stops that mix well.
+- **What should preparing a photo do with an imaginary colour that's inside the target, and yet as
+  dark as black or as light as white?** Only a target with imaginary primaries has any, as ProPhoto
+  does. It's only converted, since preparing a photo again must change nothing. Its neighbour just
+  outside the target becomes black or white, as asked, so there can be an edge between the two.
 
 ## Rules that must always hold
 1. I can't pass one kind of colour where another is expected, such as gamma-encoded for linear.
 2. If I convert a colour there and back, I get it again, within the tolerance that README.md states.
    Only a grey may lose its hue.
 3. A conversion never clips my colour. It keeps the out-of-range values, or it fails.
-4. Gamut mapping always lands inside, and leaves a colour that's inside alone. So mapping twice
+4. Mapping one colour always lands inside, and leaves a colour that's inside alone. So mapping twice
    equals mapping once.
-5. Gamut mapping gives up only chroma, and no more than it must. Hue and lightness stay, except that
-   too light becomes white and too dark becomes black.
+5. Mapping one colour gives up only chroma, and no more than it must. Hue and lightness stay, except
+   that too light becomes white and too dark becomes black.
 6. A gradient begins and ends on exactly the colours that I gave it.
 7. White stays white, and grey stays grey, in every space and under every white point.
+8. A prepared photo is always inside the target, and preparing it again changes nothing.
+9. What's smooth in my photo stays smooth, within a tile and across tiles.
+10. Greys and muted colours, such as skin, are only converted, whatever else is in the photo.
 
 ## Other rules
 - A gamma must be from 1 to 10, and an offset from 0 to 1. An offset above 0 needs a toe, whose
@@ -37,7 +30,16 @@
   Primaries have to pass both as they're given and once they're scaled to add up to the white.
 - `Rec2020` uses BT.2020's own curve, and not a television's gamma of 2.4.
 - Converting to the same type changes nothing, not even a grey's hue or a hue beyond 360.
-- A colour whose chroma is within 1e-12 of its lightness, as a fraction, converts as a grey.
+- A colour whose chroma is within 1e-12 of its lightness, as a fraction, converts as a grey. In
+  HSL and HSV, that's only so if it moves X, Y and Z by at most 1e-11 of the grey's light, which
+  narrows it for a steep curve or odd primaries of your own.
+- Only preparing a photo may bend hue, or move a colour that's inside.
+- A photo has one measurement for all hues: the most chroma that any pixel has to give up. Colours
+  within that much of the gamut's edge are eased inward, unless they're muted.
+- A measurement is for one target. Combining it with another target's, or applying it to another
+  target, fails.
+- Measuring or preparing fails on just the pixels that `fit` fails on. A position counts from 0, in
+  the tile that was given.
 - In a gradient, a grey takes the hue of the colour that it's mixed with. A negative chroma is mixed
   as it's given, and isn't first turned into the opposite hue.
 - Between opposite hues, `:shorter` increases and `:longer` decreases. Between equal hues, only
