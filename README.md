@@ -114,7 +114,7 @@ space stops the build, or fails if it's made at run time.
 ## Tolerances
 | There and back through any type | Comes back within |
 |-|-|
-| Any colour whose X, Y and Z are from -10 to 10, where white's Y is 1 | 1e-9 in X, Y and Z, or 1e-8 through the HSL or HSV of your own space |
+| Any colour whose X, Y and Z are from -10 to 10, where white's Y is 1 | 1e-9 in X, Y and Z |
 | A built-in `Rgb` whose channels are from 0 to 1 | 1e-9 in each channel, or 1e-6 for `AdobeRgb`, whose curve has no toe |
 | The Oklch hue of a real colour, with lightness from 0.1 to 1 and chroma of at least 0.0001 | 1e-6 degrees |
 

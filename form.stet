@@ -40,15 +40,15 @@ internal fn Form.hue_position(self) -> Int? {
 
 // Whether a cylindrical colour's hue makes no difference, as with HSL's white at any saturation.
 internal fn Form.is_grey(self, c: Triple) -> Bool {
-  @from_rectangular(@to_rectangular(c))[1] == 0.0
+  rectangular = @to_rectangular(c)
+  @nearby_grey(rectangular) is not none or @from_rectangular(rectangular)[1] == 0.0
 }
 
-// Makes a grey's linear channels equal on their way to HSL or HSV, before a steep curve can magnify
-// their rounding errors into a hue.
-internal fn Form.settle_grey(self, light: Triple) -> Triple {
-  if self is not (:hsl | :hsv) { return light }
-  cone = Hexcone.of(light)
-  if cone.chroma == 0.0 { [cone.highest; 3] } else { light }
+// For channels on their way to HSL or HSV, the grey that they're within rounding errors of.
+internal fn Form.nearby_grey(self, channels: Triple) -> Triple? {
+  if self is not (:hsl | :hsv) { return none }
+  cone = Hexcone.of(channels)
+  if is_negligible(cone.chroma, cone.highest) { [cone.highest; 3] } else { none }
 }
 
 fn is_negligible(chroma: F64, lightness: F64) -> Bool {
@@ -76,7 +76,7 @@ fn Hexcone.of(rgb: Triple) -> Hexcone {
   [red, green, blue] = rgb
   highest = max(red, max(green, blue))
   chroma = highest - min(red, min(green, blue))
-  if is_negligible(chroma, highest) { return Hexcone { hue: 0.0, highest, chroma: 0.0 } }
+  if chroma == 0.0 { return Hexcone { hue: 0.0, highest, chroma } }
 
   sixths = if highest == red {
     (green - blue) / chroma

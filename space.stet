@@ -11,6 +11,10 @@ import ./white { White }
 // A linear channel that's within this fraction of the brightest one is dark, with rounding errors.
 const dark_tolerance = 1e-12
 
+// Taking a colour for a grey may move its X, Y and Z by at most this fraction of its light, or
+// round trips would miss their tolerance. Only a steep curve or odd primaries come near it.
+const max_grey_error = 1e-11
+
 // How coordinates stand for the linear light on a basis.
 type Encoding = linear | curved(Transfer) | perceptual(Model)
 
@@ -50,10 +54,20 @@ internal fn convert(from: Space, to: Space, coordinates: Triple) -> Triple {
   var values = from.form.to_rectangular(coordinates)
   if from.encoding != to.encoding or from.basis != to.basis {
     light = from.basis.change(to.basis, from.encoding.decode(values))
-    values = to.encoding.encode(to.form.settle_grey(light))
+
+    // A grey is settled in linear light too, before a steep curve can magnify its rounding errors.
+    values = to.encoding.encode(to.settle_grey(light, :linear))
   }
 
-  to.form.from_rectangular(values)
+  to.form.from_rectangular(to.settle_grey(values, to.encoding))
+}
+
+// Makes a grey's channels equal on their way to HSL or HSV, so that rounding doesn't give it a hue.
+fn Space.settle_grey(self, channels: Triple, encoding: Encoding) -> Triple {
+  grey = @form.nearby_grey(channels) else return channels
+  (light, level) = (encoding.decode(channels), encoding.decode(grey)[0])
+  error = magnitude(@basis.to_hub.apply(map_three(light, channel => channel - level)))
+  if error > max_grey_error * level.abs() { channels } else { grey }
 }
 
 // How many degrees the rounding in a dark channel has turned an HSL or HSV colour's hue. A curve

@@ -1,6 +1,7 @@
 import colourspace {
-  AdobeRgb, Colour, D50, D65, DisplayP3, Illuminant, Lch, Oklab, Oklch, Perceptual, Primaries,
-  ProPhoto, Profile, Rec2020, Rgb, RgbSpace, Space, Srgb, Transfer, White, Xyz,
+  AdobeRgb, Colour, D50, D65, DisplayP3, Hsl, Hsv, Illuminant, Lch, LinearRgb, Oklab, Oklch,
+  Perceptual, Primaries, ProPhoto, Profile, Rec2020, Rgb, RgbSpace, Space, Srgb, Transfer, White,
+  Xyz,
 }
 import random
 import ./helpers { Tungsten, any_extreme_profile, any_profile, between, error, hue_gap }
@@ -96,31 +97,67 @@ test "a grey of any level is grey in HSL and HSV, on any curve that's accepted" 
   }
 }
 
-// What's taken for a grey loses a chroma of up to 1e-12 in its encoded channels. A gamma of 10
-// makes that ten times as much light, and odd primaries may magnify it again.
+// What's taken for a grey loses its tint. A gamma of 10 makes a tint in the encoded channels ten
+// times as much light, and odd primaries may magnify it again.
 fn near_grey_error(profile: Profile, level: F64, channel: Int, tint: F64) -> F64 {
   var channels = [level; 3]
   channels[channel] *= 1.0 + tint
   light = Xyz<D65>.from_space(Space.linear_rgb(profile), channels)
-  hsl = Space.hsl(profile)
-  error(Xyz<D65>.from_space(hsl, light.to_space(hsl)), light.coordinates())
+  var worst = 0.0
+  for space in [Space.hsl(profile), Space.hsv(profile)] {
+    worst =
+      max(worst, error(Xyz<D65>.from_space(space, light.to_space(space)), light.coordinates()))
+  }
+
+  worst
 }
 
-test "a bright colour that's nearly grey comes back from any profile's HSL within 1e-8" (
+test "a bright colour that's nearly grey comes back from any profile's HSL and HSV within 1e-9" (
   seed: Int,
 ) {
   var rng = random.new(seed)
   profile = any_extreme_profile(edit rng)
   for step in -100..=100 {
-    expect near_grey_error(profile, 9.0, rng.below(3), F64(step) * 1e-13) <= 1e-8
+    expect near_grey_error(profile, 9.0, rng.below(3), F64(step) * 1e-13) <= 1e-9
   }
 }
 
-// A search of odd profiles found this one, which is off by 1.7e-9.
+// A search of odd profiles found this one, which was off by 1.7e-9.
+data Purple {}
+
+Purple is RgbSpace {
+  profile = Profile.new(
+    Primaries((-0.1458, -0.1899), (0.6291, 0.9467), (0.7288, -0.1855)),
+    White.new(0.4768, 0.2076),
+    Transfer.new(10.0),
+  )
+}
+
 test "so it does with a gamma of 10 and a purple white" {
-  primaries = Primaries((-0.1458, -0.1899), (0.6291, 0.9467), (0.7288, -0.1855))
-  profile = Profile.new(primaries, White.new(0.4768, 0.2076), Transfer.new(10.0))
-  expect near_grey_error(profile, 8.0, each(0..3), each(-9.9e-12, 9.9e-12)) <= 1e-8
+  expect near_grey_error(Purple.profile, 8.0, each(0..3), each(-9.9e-12, 9.9e-12)) <= 1e-9
+}
+
+test "so it does from that space's own encoded channels, and its grey is still a grey" {
+  light = LinearRgb<Purple>(8, 8, 8.0 * (1.0 + each(-9.9e-12, 9.9e-12)))
+  xyz = light.to<Xyz<D65>>().coordinates()
+  expect error(light.to<Rgb<Purple>>().to<Hsl<Purple>>().to<Xyz<D65>>(), xyz) <= 1e-9
+  expect error(light.to<Rgb<Purple>>().to<Hsv<Purple>>().to<Xyz<D65>>(), xyz) <= 1e-9
+
+  grey = LinearRgb<Purple>(8, 8, 8)
+  for colour in [grey.to<Rgb<Purple>>(), grey.to<Oklab>().to<Rgb<Purple>>()] {
+    expect colour.to<Hsl<Purple>>().coordinates()[..2] == [0.0, 0.0]
+    expect colour.to<Hsv<Purple>>().coordinates()[..2] == [0.0, 0.0]
+  }
+
+  expect grey.to<Xyz<D65>>().to<Hsl<Purple>>().coordinates()[..2] == [0.0, 0.0]
+  expect grey.to<Xyz<D65>>().to<Hsv<Purple>>().coordinates()[..2] == [0.0, 0.0]
+}
+
+test "a tint is only dropped if that moves X, Y and Z by at most 1e-11 of the light" {
+  (loss, is_grey) = each((0.98e-11, true), (1.02e-11, false))
+  blue = error(LinearRgb<Purple>(0, 0, 1).to<Xyz<D65>>(), [0.0; 3])
+  colour = LinearRgb<Purple>(1, 1, 1.0 - loss / blue)
+  expect (colour.to<Hsv<Purple>>().saturation == 0.0) == is_grey
 }
 
 test "in a built-in profile, it comes back within 1e-9" {
