@@ -1,4 +1,4 @@
-// Cubic polynomials, and a search for where one last rises through zero.
+// Cubic polynomials, and searches for their zeros and peaks.
 
 // Newton's method usually takes about five steps. It takes more for a root that's tiny beside the
 // range, and this is enough for one that's 1e-15 of it.
@@ -35,6 +35,28 @@ internal fn Cubic.last_zero(self, low: F64, high: F64) -> F64? {
   }
 
   if @at(low) <= 0.0 { @zero_while_rising(low, top) } else { none }
+}
+
+// Adds each point from `low` to `high` at which the cubic changes sign, highest first.
+internal fn Cubic.add_zeros(self, low: F64, high: F64, edit zeros: List<F64>) {
+  [upper_turn, lower_turn] = @turns()
+  var top = high
+  for bottom in [upper_turn, lower_turn, low] {
+    if not (low <= bottom < top) { continue }
+    if @at(bottom) <= 0.0 < @at(top) { zeros.push(@zero_while_rising(bottom, top)) }
+    if @at(top) <= 0.0 < @at(bottom) { zeros.push((-self).zero_while_rising(bottom, top)) }
+    top = bottom
+  }
+}
+
+// The greatest value from `low` to `high`.
+internal fn Cubic.peak(self, low: F64, high: F64) -> F64 {
+  var peak = max(@at(low), @at(high))
+  for turn in @turns() {
+    if low < turn < high { peak = max(peak, @at(turn)) }
+  }
+
+  peak
 }
 
 // The points at which the slope is zero, highest first. One that doesn't exist is infinite or NaN.

@@ -75,7 +75,8 @@ internal fn Model.decode(self, lab: Triple) -> Triple {
   }
 }
 
-fn Model.responses(self, lab: Triple) -> Triple {
+// From lightness, a and b to the responses, which in Oklab are the signals' cube roots.
+internal fn Model.responses(self, lab: Triple) -> Triple {
   match self {
     :oklab => oklab_unmix.apply(lab)
     :cielab => cielab_unmix.apply(lab)
