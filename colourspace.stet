@@ -6,12 +6,14 @@ part types/cylinders
 part types/even
 part types/gradient
 part types/lab
+part types/photo
 part types/pixels
 part types/rgb
 part types/run_time
 part types/xyz
 
 import ./blend { Blend }
+import ./easing { Easing }
 import ./gamut { is_finite, is_in_cube, is_showable, is_trimmed, meets_white_and_black }
 import ./matrix { map_three }
 import ./perceptual

@@ -90,8 +90,8 @@ internal fn fit(profile: Profile, from: Space, coordinates: Triple, holding: Per
   trimmed(map_three(light, channel => profile.transfer.encode(channel)))
 }
 
-// Removes the rounding errors from a colour that's on the gamut's surface.
-fn trimmed(channels: Triple) -> Triple {
+// Sets each stray channel to 0 or 1, for a colour that's on the gamut's surface or next to it.
+internal fn trimmed(channels: Triple) -> Triple {
   claim is_in_cube(result) and is_trimmed(result, channels)
 
   map_three(channels, channel => channel.max_ignoring_nan(0.0).min_ignoring_nan(1.0))

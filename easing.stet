@@ -1,0 +1,82 @@
+// What preparing a photo does to one pixel. It measures how much chroma the pixel has beyond the
+// target's rim, and eases it inward by as much as the whole photo needs.
+
+import ./gamut { NotFinite, trimmed }
+import ./matrix { Triple }
+import ./profile { Profile }
+import ./rim { Rim }
+import ./space { Space, convert }
+
+const oklab = Space.lab(:oklab)
+
+internal type Easing { target: Profile, rim: Rim }
+
+internal fn Easing.new(target: Profile) -> Easing { Easing { target, rim: Rim.of(target) } }
+
+// The chroma that a colour has beyond the rim. One that becomes white or black needs no room.
+internal fn Easing.excess(self, from: Space, coordinates: Triple) -> F64 fails NotFinite {
+  if @is_inside(from, coordinates) { return 0.0 }
+
+  lab = convert(from, oklab, coordinates)
+  if not lab.all(value => value.is_finite()) { fail NotFinite {} }
+  tint = Tint.of(lab) else return 0.0
+  excess = tint.chroma - @rim.chroma_at(tint.lightness, tint.a, tint.b)
+  if excess > 0.0 { excess } else { 0.0 }
+}
+
+// The target's encoded channels, for a colour in a photo whose greatest excess is `reach`.
+internal fn Easing.apply(self, reach: F64, from: Space, coordinates: Triple) -> Triple
+    fails NotFinite {
+  if reach == 0.0 and @is_inside(from, coordinates) { return @converted(from, coordinates) }
+
+  // Mapping the colour by itself deals with grey, white, black and what isn't finite.
+  lab = convert(from, oklab, coordinates)
+  tint = Tint.of(lab) else return gamut.fit(@target, from, coordinates, :oklab)
+
+  // Most of a photo is muted, which this shows without finding the rim.
+  if gamut.is_inside(@target, oklab, [lab[0], 2.0 * lab[1], 2.0 * lab[2]]) {
+    return @converted(from, coordinates)
+  }
+
+  rim = @rim.chroma_at(tint.lightness, tint.a, tint.b)
+  chroma = eased(tint.chroma, rim, reach) else return @converted(from, coordinates)
+  @converted(oklab, [tint.lightness, chroma * tint.a, chroma * tint.b])
+}
+
+// The colours that `fit` only converts.
+fn Easing.is_inside(self, from: Space, coordinates: Triple) -> Bool {
+  gamut.is_inside(@target, from, coordinates)
+    or convert(from, Space.rgb(@target), coordinates).all(channel => 0.0 <= channel <= 1.0)
+}
+
+// For a colour within the rim. Where the rim is outside the gamut, the trim is what bends the hue.
+fn Easing.converted(self, from: Space, coordinates: Triple) -> Triple {
+  trimmed(convert(from, Space.rgb(@target), coordinates))
+}
+
+// Squeezes the chromas from a knee out to `rim + reach` into the room between that knee and the
+// rim. Returns none for a chroma below the knee, which stays as it is.
+fn eased(chroma: F64, rim: F64, reach: F64) -> F64? {
+  // The knee is as far inside as the photo goes outside, but it stops short of the muted colours.
+  room = min(reach, rim / 2.0)
+  knee = rim - room
+  if chroma <= knee { return none }
+  if chroma >= rim + reach { return rim }
+
+  // This curve leaves the knee with a slope of 1, so there's no crease, and it never levels off.
+  knee + 1.0 / (1.0 / (chroma - knee) + (1.0 / room - 1.0 / (room + reach)))
+}
+
+// A colour between black and white that has a hue. `a` and `b` are that hue's at a chroma of 1.
+data Tint { lightness: F64, chroma: F64, a: F64, b: F64 }
+
+fn Tint.of(lab: Triple) -> Tint? {
+  [lightness, a, b] = lab
+  if not (0.0 < lightness < 1.0 and a.is_finite() and b.is_finite()) { return none }
+  if a == 0.0 and b == 0.0 { return none }
+
+  // The direction is found apart from the chroma, which may overflow.
+  scale = max(a.abs(), b.abs())
+  length = (a / scale).hypot(b / scale)
+  Tint { lightness, chroma: scale * length, a: a / scale / length, b: b / scale / length }
+}

@@ -1,0 +1,90 @@
+// The cases that preparing a photo was asked to meet, and some odd input.
+
+import colourspace { Colour, DisplayP3, Oklab, Oklch, Photo, PixelNotFinite, Rgb, Srgb }
+
+const blue_ramp: List<[u8; 3]> = List.filled_by(256, level => [0, 0, u8.wrap(level)])
+
+const portrait: List<[u8; 3]> = [
+  [255, 0, 0],
+  [0, 255, 0],
+  [194, 150, 130],
+  [128, 128, 128],
+  [255, 255, 255],
+]
+
+fn in_p3(pixels: [[u8; 3]]) -> List<Rgb<DisplayP3>> {
+  pixels.map(pixel => Rgb<DisplayP3>.from_8_bit(pixel))
+}
+
+fn hex(colours: [Rgb<Srgb>]) -> List<Text> { colours.map(colour => Srgb.to_hex(colour)) }
+
+fn has_no_edge_from_200(ramp: [Rgb<Srgb>]) -> Bool {
+  every level in 200..256 { ramp[level].distance(ramp[level - 1]) <= 0.01 }
+}
+
+test "the blue ramp has no edge, where mapping one colour at a time has" {
+  colours = in_p3(blue_ramp)
+  expect hex(colours[244..246].map(colour => colour.fit<Srgb>())) == ["#0000fe", "#0031e6"]
+
+  prepared = Photo(colours).prepare<Srgb>()
+  expect prepared.size == 256 and Srgb.to_hex(prepared[0]) == "#000000"
+  expect has_no_edge_from_200(prepared)
+}
+
+test "a petal keeps its detail, where mapping one colour at a time makes it flat" {
+  petal = List.filled_by(64, i => Oklch(0.6, 0.246 + 0.03 * F64(i) / 63.0, 29))
+  expect Set.of(hex(petal.map(colour => colour.fit<Srgb>()))).size == 1
+
+  prepared = Photo(petal).prepare<Srgb>()
+  chromas = prepared.map(colour => colour.to<Oklch>().chroma)
+  expect every i in 1..64 { chromas[i] > chromas[i - 1] }
+  expect Set.of(hex(prepared)).size >= 20
+}
+
+test "skin, grey and white are only converted beside strong colours, and again changes nothing" {
+  colours = in_p3(portrait)
+  prepared = Photo(colours).prepare<Srgb>()
+  expect hex(prepared[2..]) == ["#ca947f", "#808080", "#ffffff"]
+  expect prepared[2..] == colours[2..].map(colour => colour.fit<Srgb>())
+  expect Photo(prepared).prepare<Srgb>() == prepared
+}
+
+test "a photo that's inside is unchanged, even beside a colour that's too light or too dark" {
+  inside: List<Rgb<Srgb>> = [Rgb(1, 0, 0), Rgb(1, 1, 0), Rgb(0, 0, 1)]
+  expect Photo(inside).prepare<Srgb>() == inside
+
+  (extra, answer) = each<(Rgb<Srgb>, Rgb<Srgb>)>(
+    (Rgb(1.4, 1.1, 1.1), Rgb(1, 1, 1)),
+    (Rgb(-0.4, -0.1, -0.1), Rgb(0, 0, 0)),
+  )
+
+  colours = inside + [extra]
+  expect Photo(colours).prepare<Srgb>() == inside + [answer]
+}
+
+test "a lightness of exactly 1 or 0 is white or black, and makes no other colour give way" {
+  red = Rgb<Srgb>(1, 0, 0).to<Oklch>()
+  colours = [Oklch(1, 0.2, 110), Oklch(0, 0.2, 264), red]
+  expect Photo(colours).prepare<Srgb>() == [Rgb<Srgb>(1, 1, 1), Rgb<Srgb>(0, 0, 0), red.fit<Srgb>()]
+}
+
+test "a bad photo fails at its first bad pixel" {
+  var colours = in_p3(portrait)
+  colours[2].green = each(F64.nan(), -F64.infinity(), 1e130)
+  colours[4].red = F64.infinity()
+  expect Photo(colours).prepare<Srgb>() fails PixelNotFinite { position: 2 }
+}
+
+test "an empty photo gives an empty one" {
+  colours = List<Oklab>()
+  expect Photo(colours).prepare<Srgb>().is_empty()
+}
+
+test "a chroma that's finite but absurd lands on the rim, and leaves other colours in order" {
+  huge = each(1e10, 1e200, F64.max_value())
+  colours = [Oklab(0.6, huge, huge), Oklab(0.6, 0.2, 0.2), Oklab(0.6, 0.1, 0.1)]
+  prepared = Photo(colours).prepare<Srgb>()
+  expect prepared[0].distance(colours[1].fit<Srgb>()) < 1e-9
+  chromas = prepared.map(colour => colour.to<Oklch>().chroma)
+  expect chromas[0] > chromas[1] > chromas[2]
+}
