@@ -1,6 +1,9 @@
 // The cases that preparing a photo was asked to meet, and some odd input.
 
-import colourspace { Colour, DisplayP3, Oklab, Oklch, Photo, PixelNotFinite, Rgb, Srgb }
+import colourspace {
+  Colour, DisplayP3, Oklab, Oklch, Photo, PixelNotFinite, ProPhoto, Profile, Rgb, RgbSpace, Space,
+  Srgb,
+}
 
 const blue_ramp: List<[u8; 3]> = List.filled_by(256, level => [0, 0, u8.wrap(level)])
 
@@ -87,4 +90,50 @@ test "a chroma that's finite but absurd lands on the rim, and leaves other colou
   expect prepared[0].distance(colours[1].fit<Srgb>()) < 1e-9
   chromas = prepared.map(colour => colour.to<Oklch>().chroma)
   expect chromas[0] > chromas[1] > chromas[2]
+}
+
+test "sRGB's blue, rounded to 16-bit ProPhoto, is barely outside and comes out as blue" {
+  pixels: List<[u16; 3]> = [[22033, 9020, 60480]]
+  expect Srgb.to_hex(Rgb<ProPhoto>.from_16_bit(pixels[0]).fit<Srgb>()) == "#0031e5"
+  [red, green, blue] = Photo.from_16_bit(ProPhoto.profile, pixels).prepare_8_bit(Srgb.profile)[0]
+  expect red <= 1 and green <= 1 and blue >= 254
+}
+
+test "pixels that are inside come out as they went in, and so do those that were prepared" {
+  inside: List<[u8; 3]> = [[255, 0, 0], [255, 255, 0], [0, 0, 255]]
+  prepared = Photo.from_8_bit(DisplayP3.profile, portrait).prepare_8_bit(Srgb.profile)
+  for pixels in [inside, prepared] {
+    expect Photo.from_8_bit(Srgb.profile, pixels).prepare_8_bit(Srgb.profile) == pixels
+  }
+}
+
+fn as_from_a_file(profile: Profile) -> Profile {
+  Profile.new(profile.primaries, profile.white, profile.transfer)
+}
+
+test "profiles made at run time give what their types do" {
+  (source, target) = (as_from_a_file(DisplayP3.profile), as_from_a_file(Srgb.profile))
+  colours = in_p3(portrait)
+  typed = Photo(colours).prepare<Srgb>()
+  expect Photo.from_8_bit(source, portrait).prepare_8_bit(target)
+    == typed.map(colour => colour.to_8_bit())
+
+  coordinates = colours.map(colour => colour.coordinates())
+  expect Photo.from_space(Space.rgb(source), coordinates).prepare_profile(target)
+    == typed.map(colour => colour.coordinates())
+}
+
+test "pixels are read and rounded as one colour's are" (
+  bytes: List<[u8; 3]>,
+  words: List<[u16; 3]>,
+) {
+  colours = in_p3(bytes)
+  from_8 = Photo.from_8_bit(DisplayP3.profile, bytes)
+  expect from_8.prepare<Srgb>() == Photo(colours).prepare<Srgb>()
+  expect from_8.prepare_8_bit(Srgb.profile) == from_8.prepare<Srgb>().map(c => c.to_8_bit())
+
+  deep_colours = words.map(pixel => Rgb<ProPhoto>.from_16_bit(pixel))
+  from_16 = Photo.from_16_bit(ProPhoto.profile, words)
+  expect from_16.prepare<Srgb>() == Photo(deep_colours).prepare<Srgb>()
+  expect from_16.prepare_16_bit(Srgb.profile) == from_16.prepare<Srgb>().map(c => c.to_16_bit())
 }
