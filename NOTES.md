@@ -36,8 +36,8 @@
 - Only preparing a photo may bend hue, or move a colour that's inside.
 - A photo has one measurement for all hues: the most chroma that any pixel has to give up. Colours
   within that much of the gamut's edge are eased inward, unless they're muted.
-- A measurement is for one target. Combining it with another target's, or applying it to another
-  target, fails.
+- A measurement is for one target's primaries and white, whatever its curve. Combining it with
+  another target's, or applying it to another target, fails.
 - Measuring or preparing fails on just the pixels that `fit` fails on. A position counts from 0, in
   the tile that was given.
 - In a gradient, a grey takes the hue of the colour that it's mixed with. A negative chroma is mixed

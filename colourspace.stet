@@ -12,6 +12,7 @@ part types/rgb
 part types/run_time
 part types/xyz
 
+import ./basis { Basis }
 import ./blend { Blend }
 import ./easing { Easing }
 import ./gamut { is_finite, is_in_cube, is_showable, is_trimmed, meets_white_and_black }

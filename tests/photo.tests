@@ -1,8 +1,8 @@
 // The cases that preparing a photo was asked to meet, and some odd input.
 
 import colourspace {
-  Colour, DisplayP3, Oklab, Oklch, Photo, PixelNotFinite, ProPhoto, Profile, Rgb, RgbSpace, Space,
-  Srgb,
+  Colour, DifferentTargets, DisplayP3, Oklab, Oklch, Photo, PixelNotFinite, ProPhoto, Profile, Rgb,
+  RgbSpace, Space, Srgb,
 }
 
 const blue_ramp: List<[u8; 3]> = List.filled_by(256, level => [0, 0, u8.wrap(level)])
@@ -75,7 +75,12 @@ test "a bad photo fails at its first bad pixel" {
   var colours = in_p3(portrait)
   colours[2].green = each(F64.nan(), -F64.infinity(), 1e130)
   colours[4].red = F64.infinity()
-  expect Photo(colours).prepare<Srgb>() fails PixelNotFinite { position: 2 }
+  photo = Photo(colours)
+  expect photo.prepare<Srgb>() fails PixelNotFinite { position: 2 }
+  expect photo.measure(Srgb.profile) fails PixelNotFinite { position: 2 }
+
+  measurement = Photo(colours[..each(0, 2)]).measure(Srgb.profile)
+  expect photo.prepare<Srgb>(measurement) fails PixelNotFinite { position: 2 }
 }
 
 test "an empty photo gives an empty one" {
@@ -136,4 +141,43 @@ test "pixels are read and rounded as one colour's are" (
   from_16 = Photo.from_16_bit(ProPhoto.profile, words)
   expect from_16.prepare<Srgb>() == Photo(deep_colours).prepare<Srgb>()
   expect from_16.prepare_16_bit(Srgb.profile) == from_16.prepare<Srgb>().map(c => c.to_16_bit())
+}
+
+test "the blue ramp has no edge when it's given a grey photo's measurement" {
+  greys = List.filled_by(256, level => [u8.wrap(level); 3])
+  measurement = Photo.from_8_bit(DisplayP3.profile, greys).measure(Srgb.profile)
+  expect measurement.reach == 0.0
+
+  prepared = Photo.from_8_bit(DisplayP3.profile, blue_ramp).prepare<Srgb>(measurement)
+  expect Srgb.to_hex(prepared[0]) == "#000000" and has_no_edge_from_200(prepared)
+}
+
+test "tiles that are measured, combined in any order and applied give what the whole photo does" {
+  pixels = blue_ramp + portrait
+  tiles = [pixels[..87], pixels[87..174], pixels[174..], pixels[..0]].map(
+    tile => Photo.from_8_bit(DisplayP3.profile, tile)
+  )
+
+  var waiting = tiles.map(tile => tile.measure(Srgb.profile))
+  var measurement = waiting.remove(each(0..4))
+  measurement = measurement.combined(waiting.remove(each(0..3)))
+  measurement = waiting.remove(each(0..2)).combined(measurement).combined(waiting[0])
+
+  prepared = tiles.flat_map(tile => tile.prepare<Srgb>(measurement))
+  expect prepared == Photo.from_8_bit(DisplayP3.profile, pixels).prepare<Srgb>()
+  expect prepared == Photo(in_p3(pixels.reversed())).prepare<Srgb>().reversed()
+  expect tiles.flat_map(tile => tile.prepare_8_bit(Srgb.profile, measurement))
+    == prepared.map(colour => colour.to_8_bit())
+  expect tiles.flat_map(tile => tile.prepare_16_bit(Srgb.profile, measurement))
+    == prepared.map(colour => colour.to_16_bit())
+  expect tiles.flat_map(tile => tile.prepare_profile(Srgb.profile, measurement))
+    == prepared.map(colour => colour.coordinates())
+}
+
+test "a measurement is only for its own target's gamut" {
+  photo = Photo.from_8_bit(ProPhoto.profile, portrait)
+  (for_srgb, for_p3) = (photo.measure(Srgb.profile), photo.measure(DisplayP3.profile))
+  expect for_srgb.combined(for_p3) fails DifferentTargets {}
+  expect photo.prepare<Srgb>(for_p3) fails DifferentTargets {}
+  expect photo.prepare_8_bit(as_from_a_file(Srgb.profile), for_srgb) succeeds
 }

@@ -13,6 +13,12 @@ PixelNotFinite is Shown {
   }
 }
 
+pub data DifferentTargets {}
+
+DifferentTargets is Shown {
+  fn text(self) -> Text { "the measurement was made for another target's gamut" }
+}
+
 // Some pixels, and what they mean. They may be a whole photo or one tile of it.
 pub type Photo { space: Space, pixels: Pixels }
 
@@ -60,23 +66,61 @@ fn Photo.at(self, position: Size) -> [F64; 3] {
   }
 }
 
-// The photo's colours, in order, inside the gamut of S.
-pub fn Photo.prepare<S: RgbSpace>(self) -> List<Rgb<S>> fails PixelNotFinite {
-  @prepared(S.profile, channels => Rgb<S>.from_coordinates(channels))
+// How far some pixels go outside one target's gamut.
+pub type Measurement {
+  target: Basis,
+
+  // The most Oklab chroma that any of the pixels has to give up.
+  pub readonly reach: F64,
+}
+
+// To prepare a photo in tiles, or a film in frames, measure each one, combine the measurements, and
+// give the result to each call of `prepare`.
+pub fn Photo.measure(self, target: Profile) -> Measurement fails PixelNotFinite {
+  easing = Easing(target)
+  var reach = 0.0
+  for position in 0..@size() {
+    excess = easing.excess(@space, @at(position)) catch _ { fail PixelNotFinite { position } }
+    if excess > reach { reach = excess }
+  }
+
+  Measurement { target: target.basis, reach }
+}
+
+// The measurement of both sets of pixels together.
+pub fn Measurement.combined(self, other: Measurement) -> Measurement fails DifferentTargets {
+  if @target != other.target { fail DifferentTargets {} }
+  if other.reach > @reach { other } else { self }
+}
+
+// The photo's colours, in order, inside the gamut of S. With no measurement, it takes its own. A
+// colour that's further out than those measured still lands inside, but may lose its detail.
+pub fn Photo.prepare<S: RgbSpace>(self, measurement: Measurement? = none) -> List<Rgb<S>>
+    fails PixelNotFinite | DifferentTargets {
+  @prepared(S.profile, measurement, channels => Rgb<S>.from_coordinates(channels))
 }
 
 // Like `prepare`, for a profile. It gives the encoded channels, each from 0 to 1.
-pub fn Photo.prepare_profile(self, target: Profile) -> List<[F64; 3]> fails PixelNotFinite {
-  @prepared(target, channels => channels)
+pub fn Photo.prepare_profile(
+  self,
+  target: Profile,
+  measurement: Measurement? = none,
+) -> List<[F64; 3]> fails PixelNotFinite | DifferentTargets {
+  @prepared(target, measurement, channels => channels)
 }
 
 // Like `prepare_profile`, but each channel is rounded to the nearest level.
-pub fn Photo.prepare_8_bit(self, target: Profile) -> List<[u8; 3]> fails PixelNotFinite {
-  @prepared(target, channels => map_three(channels, channel => u8(nearest_level(channel, 255))))
+pub fn Photo.prepare_8_bit(self, target: Profile, measurement: Measurement? = none) -> List<[u8; 3]>
+    fails PixelNotFinite | DifferentTargets {
+  @prepared(target, measurement, channels => map_three(channels, c => u8(nearest_level(c, 255))))
 }
 
-pub fn Photo.prepare_16_bit(self, target: Profile) -> List<[u16; 3]> fails PixelNotFinite {
-  @prepared(target, channels => map_three(channels, channel => u16(nearest_level(channel, 65535))))
+pub fn Photo.prepare_16_bit(
+  self,
+  target: Profile,
+  measurement: Measurement? = none,
+) -> List<[u16; 3]> fails PixelNotFinite | DifferentTargets {
+  @prepared(target, measurement, channels => map_three(channels, c => u16(nearest_level(c, 65535))))
 }
 
 // A prepared channel is from 0 to 1, so unlike `level`, this has nothing to refuse.
@@ -86,14 +130,20 @@ fn nearest_level(channel: F64, top: u16) -> Int {
   (channel * F64(top)).round().to_int_clamped(0, top)
 }
 
-fn Photo.prepared<Out: Plain>(self, target: Profile, write: fn([F64; 3]) -> Out) -> List<Out>
-    fails PixelNotFinite {
+fn Photo.prepared<Out: Plain>(
+  self,
+  target: Profile,
+  given: Measurement?,
+  write: fn([F64; 3]) -> Out,
+) -> List<Out> fails PixelNotFinite | DifferentTargets {
+  measurement = given else @measure(target)
+  if measurement.target != target.basis { fail DifferentTargets {} }
+
   easing = Easing(target)
-  reach = @reach(easing)
   var prepared = List<Out>()
   prepared.reserve(@size())
   for position in 0..@size() {
-    channels = easing.apply(reach, @space, @at(position)) catch _ {
+    channels = easing.apply(measurement.reach, @space, @at(position)) catch _ {
       fail PixelNotFinite { position }
     }
 
@@ -101,15 +151,4 @@ fn Photo.prepared<Out: Plain>(self, target: Profile, write: fn([F64; 3]) -> Out)
   }
 
   prepared
-}
-
-// The most chroma that any pixel has beyond the target's rim.
-fn Photo.reach(self, easing: Easing) -> F64 fails PixelNotFinite {
-  var reach = 0.0
-  for position in 0..@size() {
-    excess = easing.excess(@space, @at(position)) catch _ { fail PixelNotFinite { position } }
-    reach = max(reach, excess)
-  }
-
-  reach
 }
