@@ -1,0 +1,176 @@
+// The rules of preparing a photo, on generated photos. They know nothing of the rim or the knee.
+
+import colourspace {
+  AdobeRgb, Colour, DisplayP3, Measurement, Oklab, Oklch, Photo, ProPhoto, Profile, Rec2020, Rgb,
+  RgbSpace, Space, Srgb,
+}
+import random
+import ./helpers { any_profile, any_triple, between, hue_gap }
+
+const real_profiles = [Srgb.profile, DisplayP3.profile, AdobeRgb.profile, Rec2020.profile]
+
+fn any_target(edit rng: random.Rng) -> Profile {
+  match rng.below(6) {
+    0 => ProPhoto.profile
+    1 => any_profile(edit rng)
+    else => real_profiles[rng.below(4)]
+  }
+}
+
+fn in_oklch(profile: Profile, channels: [F64; 3]) -> Oklch {
+  Oklch.from_space(Space.rgb(profile), channels)
+}
+
+fn most_chroma(profile: Profile, lightness: F64, hue: F64) -> F64 {
+  in_oklch(profile, Oklch(lightness, 100, hue).fit_profile(profile)).chroma
+}
+
+// The measurement of some other photo, which is anything from inside to far outside.
+fn any_measurement(edit rng: random.Rng, target: Profile) -> Measurement {
+  beyond = [-0.1, 10.0.pow(between(edit rng, -4.0, 0.0)), 10.0][rng.below(3)]
+  colours = [Oklch(0.6, most_chroma(target, 0.6, 29.0) + beyond, 29)]
+  Photo(colours).measure(target)
+}
+
+// Mostly blues and yellows, where sRGB's surface is hardest to follow. No level is the highest.
+fn any_pixel(edit rng: random.Rng) -> [u8; 3] {
+  match rng.below(3) {
+    0 => [u8(rng.below(60)), u8(rng.below(90)), u8(rng.below(255))]
+    1 => [u8(254 - rng.below(40)), u8(254 - rng.below(20)), u8(rng.below(255))]
+    else => [u8(rng.below(255)), u8(rng.below(255)), u8(rng.below(255))]
+  }
+}
+
+test "a pixel keeps its lightness and hue, gains no chroma, and stays near its neighbours" (
+  seed: Int,
+) {
+  var rng = random.new(seed)
+  source = each(DisplayP3.profile, AdobeRgb.profile)
+  measurement = any_measurement(edit rng, Srgb.profile)
+  for _ in 0..20 {
+    [r, g, b] = any_pixel(edit rng)
+    pixels = [[r, g, b], [r + 1, g, b], [r, g + 1, b], [r, g, b + 1]]
+    before = pixels.map(pixel => in_oklch(source, Rgb<Srgb>.from_8_bit(pixel).coordinates()))
+    after = Photo.from_8_bit(source, pixels).prepare<Srgb>(measurement).map(c => c.to<Oklch>())
+    for i, colour in after {
+      expect colour.lightness.is_near(before[i].lightness, 0.005)
+      expect colour.chroma <= before[i].chroma + 1e-12
+      expect colour.chroma <= 0.02 or hue_gap(colour.hue, before[i].hue) <= 4.0
+      expect colour.distance(after[0]) <= before[i].distance(before[0]) + 0.02
+    }
+  }
+}
+
+test "more chroma comes out as more, however far the photo goes" (seed: Int) {
+  var rng = random.new(seed)
+  source = each(DisplayP3.profile, AdobeRgb.profile)
+  strongest = in_oklch(source, Rgb<Srgb>.from_8_bit(any_pixel(edit rng)).coordinates())
+  if strongest.chroma == 0.0 { return }
+
+  ray = List.filled_by(101, i => Oklch { ..strongest, chroma: strongest.chroma * F64(i) / 100.0 })
+  own = Photo(ray).measure(Srgb.profile)
+  for measurement in [own, own.combined(any_measurement(edit rng, Srgb.profile))] {
+    chromas = Photo(ray).prepare<Srgb>(measurement).map(colour => colour.to<Oklch>().chroma)
+    expect every i in 1..101 { chromas[i] > chromas[i - 1] }
+  }
+}
+
+test "a grey or a muted colour is only converted, whatever the target and the photo" (seed: Int) {
+  var rng = random.new(seed)
+  target = any_target(edit rng)
+  (lightness, hue) = (between(edit rng, 0.001, 0.999), between(edit rng, 0.0, 360.0))
+  half = most_chroma(target, lightness, hue) / 2.0
+  colours = [0.0, rng.float(), 1.0 - 1e-6].map(share => Oklch(lightness, share * half, hue))
+  prepared = Photo(colours).prepare_profile(target, any_measurement(edit rng, target))
+  for i, colour in colours {
+    // An odd gamut may have a hole nearer to grey than that, and nothing can be left in a hole.
+    converted = colour.to_space(Space.rgb(target))
+    if converted.all(channel => 0.0 <= channel <= 1.0) { expect prepared[i] == converted }
+  }
+}
+
+test "so it is at the hues where sRGB shows its most chroma beyond a gap" {
+  hue = 264.0 + F64(each(0..25)) * 0.01
+  colours = [Oklch(0.4, most_chroma(Srgb.profile, 0.4, hue) / 2.0 - 1e-9, hue), Oklch(0.4, 9, 0)]
+  expect Photo(colours).prepare<Srgb>()[0] == colours[0].to<Rgb<Srgb>>()
+}
+
+test "a strong colour that's inside gives way, and by more in a photo that goes further out" {
+  edge = most_chroma(Srgb.profile, 0.6, 29.0)
+  chromas = [0.0, 0.001, 0.01, 0.1].map(beyond => {
+    colours = [Oklch(0.6, edge - 1e-6, 29), Oklch(0.6, edge + beyond, 29)]
+    Photo(colours).prepare<Srgb>()[0].to<Oklch>().chroma
+  })
+
+  expect chromas[0].is_near(edge - 1e-6, 1e-12)
+  expect every i in 1..4 { chromas[i] < chromas[i - 1] - 1e-4 }
+}
+
+test "a photo that's barely beyond a face, an edge or a corner barely changes" (seed: Int) {
+  var rng = random.new(seed)
+  nudge = 10.0.pow(between(edit rng, -9.0, -3.0))
+  colours = List.filled_by(20, _ => {
+    channels = List.filled_by(3, _ => [0.0, rng.float(), 1.0][rng.below(3)])
+    inside = Rgb<Srgb>(channels[0], channels[1], channels[2]).to<Oklab>()
+    [lightness, a, b] = any_triple(edit rng, nudge)
+    Oklab(inside.lightness + lightness, inside.a + a, inside.b + b)
+  })
+
+  // The worst place is next to yellow. A nudge of all three coordinates adds up to 6 times as much
+  // green light there, and it takes 5 times that much chroma to remove it.
+  prepared = Photo(colours).prepare<Srgb>()
+  expect every i, colour in colours { prepared[i].distance(colour) <= 35.0 * nudge }
+}
+
+test "any photo lands inside any target, and preparing it again changes nothing" (seed: Int) {
+  var rng = random.new(seed)
+  (source, target) = (any_target(edit rng), any_target(edit rng))
+  size = 10.0.pow(between(edit rng, -3.0, 3.0))
+  photo = Photo.from_space(Space.rgb(source), List.filled_by(20, _ => any_triple(edit rng, size)))
+  prepared = photo.prepare_profile(target, each(none, any_measurement(edit rng, target)))
+  expect prepared.all(channels => channels.all(channel => 0.0 <= channel <= 1.0))
+  expect Photo.from_space(Space.rgb(target), prepared).prepare_profile(target) == prepared
+}
+
+// Follows the longest step along a line of colours, ever closer. An edge would never get shorter.
+fn last_step(from: Oklab, to: Oklab, target: Profile, measurement: Measurement) -> F64 {
+  var start = from, end = to, longest = 0.0
+  for _ in 0..7 {
+    line = List.filled_by(33, i => {
+      mix = List.filled_by(3, axis => {
+        start.coordinates()[axis] * F64(32 - i) / 32.0 + end.coordinates()[axis] * F64(i) / 32.0
+      })
+
+      Oklab(mix[0], mix[1], mix[2])
+    })
+
+    light = Photo(line)
+      .prepare_profile(target, measurement)
+      .map(channels => channels.map(channel => target.transfer.decode(channel)))
+    steps = List.filled_by(32, i => [0, 1, 2].sum(c => (light[i + 1][c] - light[i][c]).abs()))
+    at = steps.find_max_by(step => step) else panic("there are steps")
+    (start, end, longest) = (line[at], line[at + 1], steps[at])
+  }
+
+  longest
+}
+
+fn any_oklab(edit rng: random.Rng, margin: F64) -> Oklab {
+  [_, a, b] = any_triple(edit rng, 0.5)
+  Oklab(between(edit rng, margin, 1.0 - margin), a, b)
+}
+
+test "a smooth line of colours stays smooth in any target, measured or not" (seed: Int) {
+  var rng = random.new(seed)
+  target = any_target(edit rng)
+  (from, to) = (any_oklab(edit rng, 0.05), any_oklab(edit rng, 0.05))
+  expect last_step(from, to, target, any_measurement(edit rng, target)) < 1e-6
+}
+
+test "with real primaries, so does one that goes on past black and white" (seed: Int) {
+  var rng = random.new(seed)
+  target = real_profiles[rng.below(4)]
+  from = Oklab { ..any_oklab(edit rng, 0.0), lightness: each(-0.02, 1.02) }
+  to = Oklab { ..from, lightness: from.lightness.clamp(0.02, 0.98) }
+  expect last_step(from, to, target, any_measurement(edit rng, target)) < 1e-6
+}
