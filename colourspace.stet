@@ -14,7 +14,7 @@ part types/xyz
 
 import ./basis { Basis }
 import ./blend { Blend }
-import ./easing { Easing }
+import ./easing { Easing, is_bad }
 import ./gamut { is_finite, is_in_cube, is_showable, is_trimmed, meets_white_and_black }
 import ./matrix { map_three }
 import ./perceptual

@@ -1,7 +1,9 @@
 // What preparing a photo does to one pixel. It measures how much chroma the pixel has beyond the
 // target's rim, and eases it inward by as much as the whole photo needs.
 
-import ./gamut { NotFinite, trimmed }
+import ./gamut {
+  NotFinite, is_finite, is_in_cube, is_showable, is_trimmed, meets_white_and_black, trimmed,
+}
 import ./matrix { Triple }
 import ./profile { Profile }
 import ./rim { Rim }
@@ -9,12 +11,31 @@ import ./space { Space, convert }
 
 const oklab = Space.lab(:oklab)
 
-internal type Easing { target: Profile, rim: Rim }
+internal type Easing { internal readonly target: Profile, rim: Rim }
 
 internal fn Easing.new(target: Profile) -> Easing { Easing { target, rim: Rim.of(target) } }
 
+// Whether `fit` would have to map the colour, and not just convert it.
+internal spec fn is_outside(target: Profile, from: Space, coordinates: Triple) -> Bool {
+  not is_in_cube(convert(from, Space.rgb(target), coordinates))
+    and not is_showable(convert(from, Space.linear_rgb(target), coordinates))
+}
+
+// Whether `fit` would fail.
+internal spec fn is_bad(target: Profile, from: Space, coordinates: Triple) -> Bool {
+  is_outside(target, from, coordinates) and not is_finite(convert(from, oklab, coordinates))
+}
+
 // The chroma that a colour has beyond the rim. One that becomes white or black needs no room.
 internal fn Easing.excess(self, from: Space, coordinates: Triple) -> F64 fails NotFinite {
+  spec lightness = convert(from, oklab, coordinates)[0]
+
+  claim fails == is_bad(@target, from, coordinates)
+  claim if succeeds { result >= 0.0 }
+  claim if succeeds and not (is_outside(@target, from, coordinates) and 0.0 < lightness < 1.0) {
+    result == 0.0
+  }
+
   if @is_inside(from, coordinates) { return 0.0 }
 
   lab = convert(from, oklab, coordinates)
@@ -27,6 +48,21 @@ internal fn Easing.excess(self, from: Space, coordinates: Triple) -> F64 fails N
 // The target's encoded channels, for a colour in a photo whose greatest excess is `reach`.
 internal fn Easing.apply(self, reach: F64, from: Space, coordinates: Triple) -> Triple
     fails NotFinite {
+  spec plain = convert(from, Space.rgb(@target), coordinates)
+  spec held = convert(from, oklab, coordinates)
+  spec is_muted =
+    is_showable(convert(oklab, Space.linear_rgb(@target), [held[0], 2.0 * held[1], 2.0 * held[2]]))
+
+  claim fails == is_bad(@target, from, coordinates)
+  claim if succeeds { is_in_cube(result) }
+  claim if not is_outside(@target, from, coordinates) and (reach == 0.0 or is_muted) {
+    succeeds and is_trimmed(result, plain)
+  }
+
+  claim if succeeds and is_outside(@target, from, coordinates) {
+    meets_white_and_black(result, held[0], :oklab)
+  }
+
   if reach == 0.0 and @is_inside(from, coordinates) { return @converted(from, coordinates) }
 
   // Mapping the colour by itself deals with grey, white, black and what isn't finite.

@@ -1,9 +1,10 @@
 // Laws about the package's calls. This file is only here for its proofs, and users can't import it.
 
 import ./colourspace {
-  Colour, DisplayP3, Gradient, HuePath, LinearRgb, Perceptual, Profile, Rgb, RgbSpace, Space, Srgb,
+  Colour, DisplayP3, Gradient, HuePath, LinearRgb, Measurement, Perceptual, Photo, Profile, Rgb,
+  RgbSpace, Space, Srgb,
 }
-import ./gamut
+import ./gamut { is_in_cube }
 
 // For any profile, built in or not, and a colour in any space.
 pub proof fn mapping_twice_equals_mapping_once(
@@ -41,6 +42,81 @@ pub proof fn a_colour_that_is_inside_is_unchanged<S: RgbSpace>(
 pub proof fn srgb_mapping_lands_inside_and_stays(colour: Rgb<DisplayP3>, holding: Perceptual) {
   claim if colour.fit<Srgb>(holding) returns once {
     once.is_within(0.0, 1.0) and identical(once.fit<Srgb>(holding), once)
+  }
+}
+
+// Whatever the measurement, even that of a photo which doesn't go as far.
+pub proof fn a_prepared_photo_is_inside(photo: Photo, target: Profile, measurement: Measurement?) {
+  claim if photo.prepare_profile(target, measurement) returns prepared {
+    prepared.size == photo.size() and every channels in prepared { is_in_cube(channels) }
+  }
+}
+
+pub proof fn a_photo_that_is_inside_is_unchanged(colours: List<[F64; 3]>, target: Profile) {
+  require every channels in colours { is_in_cube(channels) }
+
+  claim Photo.from_space(Space.rgb(target), colours).prepare_profile(target) returns prepared
+    and prepared == colours
+}
+
+pub proof fn preparing_twice_equals_preparing_once(
+  photo: Photo,
+  target: Profile,
+  measurement: Measurement?,
+) {
+  claim if photo.prepare_profile(target, measurement) returns once {
+    Photo.from_space(Space.rgb(target), once).prepare_profile(target) returns twice
+      and twice == once
+  }
+
+  if photo.prepare_profile(target, measurement) returns once {
+    a_photo_that_is_inside_is_unchanged(once, target)
+  }
+}
+
+// The same for typed colours.
+pub proof fn a_typed_photo_is_inside_and_stays<S: RgbSpace>(
+  photo: Photo,
+  measurement: Measurement?,
+) {
+  claim if photo.prepare<S>(measurement) returns once {
+    once.size == photo.size()
+      and (every colour in once { colour.is_within(0.0, 1.0) })
+      and Photo(once).prepare<S>() returns twice
+      and twice == once
+  }
+}
+
+// A pixel's answer doesn't depend on where it is, or on which tile it's in.
+pub proof fn equal_pixels_get_equal_answers(
+  a: Photo,
+  i: Size,
+  b: Photo,
+  j: Size,
+  target: Profile,
+  measurement: Measurement,
+) {
+  require i < a.size(), j < b.size(), identical(a.space, b.space), identical(a.at(i), b.at(j))
+
+  claim if a.prepare_profile(target, measurement) returns from_a
+      and b.prepare_profile(target, measurement) returns from_b {
+    identical(from_a[i], from_b[j])
+  }
+}
+
+pub proof fn two_tiles_measure_as_the_whole(
+  first: List<[F64; 3]>,
+  second: List<[F64; 3]>,
+  whole: List<[F64; 3]>,
+  source: Space,
+  target: Profile,
+) {
+  require identical(whole, first + second)
+
+  claim if Photo.from_space(source, first).measure(target) returns a
+      and Photo.from_space(source, second).measure(target) returns b
+      and Photo.from_space(source, whole).measure(target) returns all {
+    a.combined(b) returns both and both == all and b.combined(a) returns swapped and swapped == all
   }
 }
 

@@ -20,7 +20,7 @@ DifferentTargets is Shown {
 }
 
 // Some pixels, and what they mean. They may be a whole photo or one tile of it.
-pub type Photo { space: Space, pixels: Pixels }
+pub type Photo { internal readonly space: Space, pixels: Pixels }
 
 type Pixels = bytes([[u8; 3]]) | words([[u16; 3]]) | coordinates(List<[F64; 3]>)
 
@@ -56,7 +56,7 @@ pub fn Photo.size(self) -> Size {
 }
 
 // One pixel's coordinates. Levels stand for the same channels in every profile, so sRGB's will do.
-fn Photo.at(self, position: Size) -> [F64; 3] {
+internal fn Photo.at(self, position: Size) -> [F64; 3] {
   require position < @size()
 
   match @pixels {
@@ -68,15 +68,38 @@ fn Photo.at(self, position: Size) -> [F64; 3] {
 
 // How far some pixels go outside one target's gamut.
 pub type Measurement {
-  target: Basis,
+  internal readonly target: Basis,
 
   // The most Oklab chroma that any of the pixels has to give up.
   pub readonly reach: F64,
+}
+  claim @reach >= 0.0
+
+// The pixel at this position is the first one that `fit` would fail on.
+pub spec fn Photo.is_first_bad(self, target: Profile, position: Int) -> Bool {
+  0 <= position < @size()
+    and is_bad(target, @space, @at(position))
+    and every i in 0..position { not is_bad(target, @space, @at(i)) }
+}
+
+// The measurement is for this target, and its reach is the greatest excess of any pixel, or 0.
+pub spec fn Photo.is_measured_by(self, target: Profile, measurement: Measurement) -> Bool {
+  easing = Easing(target)
+  measurement.target == target.basis
+    and (every i in 0..@size() {
+      easing.excess(@space, @at(i)) returns excess and excess <= measurement.reach
+    })
+    and (measurement.reach == 0.0 or any i in 0..@size() {
+      easing.excess(@space, @at(i)) returns excess and excess == measurement.reach
+    })
 }
 
 // To prepare a photo in tiles, or a film in frames, measure each one, combine the measurements, and
 // give the result to each call of `prepare`.
 pub fn Photo.measure(self, target: Profile) -> Measurement fails PixelNotFinite {
+  claim if succeeds { @is_measured_by(target, result) }
+  claim if fails PixelNotFinite { position } { @is_first_bad(target, position) }
+
   easing = Easing(target)
   var reach = 0.0
   for position in 0..@size() {
@@ -89,6 +112,11 @@ pub fn Photo.measure(self, target: Profile) -> Measurement fails PixelNotFinite 
 
 // The measurement of both sets of pixels together.
 pub fn Measurement.combined(self, other: Measurement) -> Measurement fails DifferentTargets {
+  claim fails == (@target != other.target)
+  claim if succeeds {
+    result.target == @target and result.reach == max(@reach, other.reach)
+  }
+
   if @target != other.target { fail DifferentTargets {} }
   if other.reach > @reach { other } else { self }
 }
@@ -130,12 +158,30 @@ fn nearest_level(channel: F64, top: u16) -> Int {
   (channel * F64(top)).round().to_int_clamped(0, top)
 }
 
+spec fn Photo.reach_for(self, target: Profile, given: Measurement?) -> F64 {
+  if given is some(other) { return other.reach }
+  if @measure(target) returns own { own.reach } else { 0.0 }
+}
+
 fn Photo.prepared<Out: Plain>(
   self,
   target: Profile,
   given: Measurement?,
-  write: fn([F64; 3]) -> Out,
+  write: pure fn([F64; 3]) -> Out,
 ) -> List<Out> fails PixelNotFinite | DifferentTargets {
+  spec reach = @reach_for(target, given)
+
+  claim succeeds
+    == ((if given is some(other) { other.target == target.basis })
+      and every i in 0..@size() { not is_bad(target, @space, @at(i)) })
+  claim if fails PixelNotFinite { position } { @is_first_bad(target, position) }
+  claim if succeeds {
+    result.size == @size() and every i in 0..@size() {
+      Easing(target).apply(reach, @space, @at(i)) returns channels
+        and identical(result[i], write(channels))
+    }
+  }
+
   measurement = given else @measure(target)
   if measurement.target != target.basis { fail DifferentTargets {} }
 
