@@ -1,7 +1,7 @@
 # colourspace
 Colours typed by their space, so that gamma-encoded values can't be mistaken for linear light. It
-converts among spaces, adapts between white points, samples gradients, and brings colours into a
-gamut without changing their hue.
+converts among spaces, adapts between white points, samples gradients, brings colours into a gamut
+without changing their hue, and prepares whole photos for a smaller gamut.
 
 Add it with `stet add DIR local/colourspace`, where DIR is this folder. Then:
 
@@ -57,10 +57,74 @@ light as white or as dark as black, it becomes that. Lightness and hue are Oklab
 Holding hue exactly has a price where a gamut is dented. In Oklab that's at sRGB's pure blue, where
 a colour that's just outside can lose about 15% of its chroma, which may show as an edge in a smooth
 wide-gamut blue. Even #0000ff, once it's rounded to 16-bit ProPhoto, maps back to #0031e5. CIELAB
-has its dent at bright yellow instead, where Display P3's yellow loses 80% and becomes #fff9c6.
+has its dent at bright yellow instead, where Display P3's yellow loses 80% and becomes #fff9c6. So
+for a picture, prepare the whole photo instead.
 
 In bench/main.stet, mapping an 8-bit Display P3 pixel to sRGB took about 0.25 µs on one core if it
 was inside, and 0.8 µs if it wasn't.
+
+## Preparing a photo
+Mapping a photo's pixels one at a time makes a strong colour flat, and can put an edge in a smooth
+one. Preparing the photo eases its strongest colours inward, to make room for those outside.
+
+```stet
+import local/colourspace { DisplayP3, Photo, RgbSpace, Srgb }
+
+fn main() {
+  pixels: List<[u8; 3]> = [[255, 0, 0], [240, 30, 20], [194, 150, 130], [128, 128, 128]]
+  for colour in Photo.from_8_bit(DisplayP3.profile, pixels).prepare<Srgb>() {
+    Console.print(Srgb.to_hex(colour))  // #ff3428, #fa2019, #ca947f, #808080
+  }
+
+  // For tiles, or a film's frames, measure them all first. Then the seams don't show.
+  tiles = [pixels[..2], pixels[2..]].map(tile => Photo.from_8_bit(DisplayP3.profile, tile))
+  whole = tiles[0].measure(Srgb.profile).combined(tiles[1].measure(Srgb.profile))
+  for tile in tiles {
+    Console.print("{tile.prepare_8_bit(Srgb.profile, whole)}")
+  }
+}
+```
+
+| Call | What it does |
+|-|-|
+| `Photo(colours)`, `Photo.from_space(space, coordinates)` | Copies colours of any one type, or of a space that's only known at run time. |
+| `Photo.from_8_bit(profile, pixels)`, `from_16_bit` | Borrows pixels. A typed space's profile is `S.profile`. |
+| `photo.prepare<S>()` | Gives an `Rgb<S>` for each pixel, in order. |
+| `photo.prepare_profile(target)`, `prepare_8_bit`, `prepare_16_bit` | The same for a profile, as channels from 0 to 1 or rounded to levels. |
+| `photo.measure(target)`, `measurement.combined(other)` | Measures how far pixels go outside. Each `prepare` call takes a measurement as its last argument, in place of the photo's own. |
+
+Lightness, chroma, hue and distance here are Oklab's.
+
+- The answer is always inside the target, and preparing it again, as a new photo, changes nothing.
+- A photo that's wholly inside is only converted, and one that's barely outside barely changes.
+- Greys are only converted. So are muted colours, which have at most half the chroma that the target
+  can show at their lightness and hue.
+- A colour as light as white or as dark as black becomes that, and makes no other give way.
+- Tiles with their combined measurement come out exactly as the whole photo would. A colour that's
+  further out than those measured lands inside with no edge, but may lose detail.
+- NaN, infinity and overflow fail with `PixelNotFinite`, which has the first such pixel's position.
+  A measurement for another target fails with `DifferentTargets`.
+
+From Display P3 or Adobe RGB to sRGB, more chroma comes out as more at the same lightness and hue,
+and no colour gains chroma. slow/survey.stet found that for Rec. 2020 and ProPhoto too, and that no
+muted pixel moved. These are its worst figures over every 8-bit pixel going to sRGB, before
+rounding. The first of each pair is for a photo of them all, and the second is for the same pixels
+given an empty photo's measurement.
+
+| From | Lightness moves | Hue bends, where chroma above 0.02 is left | Pixels one level apart get further apart by |
+|-|-|-|-|
+| Promised for the next two | 0.005 | 4° | 0.02 |
+| Display P3 | 0.0011, 0.0031 | 0.6°, 1.7° | 0.011, 0.015 |
+| Adobe RGB | 0.0007, 0.0031 | 0.4°, 1.7° | 0.011, 0.014 |
+| Rec. 2020 | 0.0012, 0.0031 | 0.7°, 1.7° | 0.025, 0.045 |
+| ProPhoto | 0.0004, 0.0031 | 0.2°, 1.7° | 0.030, 0.054 |
+
+In sRGB, lightness and hue only move near blue, apart from what becomes white or black. A target
+with imaginary primaries, such as ProPhoto, can have an edge among imaginary colours, as NOTES.md
+explains.
+
+In bench/photo.stet, 12 million 8-bit Display P3 pixels took about 9 seconds on one core if they
+were mostly muted, and 17 if they were random colours. That includes measuring them.
 
 ## Gradients
 A gradient takes and gives colours of one type, and mixes them in the space that you choose.
@@ -127,11 +191,11 @@ space stops the build, or fails if it's made at run time.
   coordinates only to 1e-4. The figures for hue and lightness don't cover those.
 
 ## What's proved
-The proofs about mapping and stops take a conversion's answer as given. That it's the right answer
-is only tested. Those about `fit_profile`, mapping twice and a gradient's ends are for any colour
-type and profile, including yours. The rest of those about `fit`, `is_inside`, stops and 8-bit
-pixels are made for the sRGB and Display P3 types that this package's programs use, though every
-type runs the same code.
+The proofs about mapping, photos and stops take a conversion's answer as given. That it's the right
+answer is only tested. Those about `fit_profile`, mapping twice, photos and a gradient's ends are
+for any colour type and profile, including yours. The rest of those about `fit`, `is_inside`, stops
+and 8-bit pixels are made for the sRGB and Display P3 types that this package's programs use, though
+every type runs the same code.
 
 - **Mapping,** by `fit` or `fit_profile`:
   - Every channel of the answer is from 0 to 1. A colour that converts to such channels gets exactly
@@ -140,6 +204,18 @@ type runs the same code.
     only has its stray channels set to 0 or 1.
   - Any other colour becomes white if its lightness is white's or more, and black if it's 0 or less.
     Mapping it fails exactly when it isn't finite in the perceptual space.
+- **Photos,** before rounding to levels:
+  - There's an answer for each pixel, and its channels are from 0 to 1, whatever the measurement.
+    Preparing those answers again gives exactly the same ones.
+  - A pixel that's inside is only converted if the measurement's `reach` is 0, as it is when all the
+    pixels are inside. So is one that would still be inside with twice its chroma, whatever the
+    measurement.
+  - A pixel that's outside, and as light as white or as dark as black, becomes that, and adds
+    nothing to the measurement.
+  - With one measurement, equal pixels get equal answers in any position or tile. Two tiles'
+    measurements combine, either way round, to that of the two together.
+  - It fails only for another target's measurement or a pixel that `fit` would fail on, and always
+    for those. The position is the first such pixel's.
 - **Gradients:** `at`, `samples` and `even_samples` give exactly the end colours at the ends.
   `with_stops` accepts exactly those lists that have two stops or more, in order over a finite
   length above zero, whose colours are finite in the mixing space. `Gradient.new` spaces its colours
@@ -156,6 +232,8 @@ type runs the same code.
 | Each type means its own space, and neither converting nor `adapted` clips | Against published values, and against a plain model of the standards in tests/model.tests, with colours far outside every gamut |
 | The tolerances, and that white and grey stay so | In the built-in spaces, and in random profiles, some at the limits of what's accepted |
 | The search in `fit` keeps hue, lightness and the most chroma | Against a plain scan of chromas. The proof that its answer is inside rests on a final limit to 0 to 1, so only this shows that the limit trims no more than rounding errors |
+| A photo's detail, lightness, hue and smoothness, that every muted colour is left alone, and that barely outside barely changes | On generated photos, some in random profiles, and on every 8-bit pixel by slow/survey.stet, which is run by hand. As with `fit`, the proof that a photo is inside rests on a final limit to 0 to 1, so only these show how little that changes |
+| Reading and rounding a photo's levels | Against the calls for one pixel |
 | The colours between a gradient's ends | Against a plain model, for every hue path and kind of space. `even_samples` is tested by measuring its steps, and samples on hard edges in random units |
 | Which whites, primaries and curves are accepted, and what counts as a grey or as equal hues | From just inside and just outside each limit |
 | Hex, `distance`, and that `Gradient.new` and `even_samples` accept what they should | By examples and generated inputs |
