@@ -2,9 +2,9 @@
 
 ## Open questions about the spec
 - **What should preparing a photo do with an imaginary colour that's inside the target, and yet as
-  dark as black or as light as white?** Only a target with imaginary primaries has any, as ProPhoto
-  does. It's only converted, since preparing a photo again must change nothing. Its neighbour just
-  outside the target becomes black or white, as asked, so there can be an edge between the two.
+  dark as black or as light as white?** No built-in target has one, but ACES2065-1's blue is darker
+  than black. It's only converted, since preparing a photo again must change nothing. Its neighbour
+  just outside the target becomes black or white, as asked, so there can be an edge between the two.
 
 ## Rules that must always hold
 1. I can't pass one kind of colour where another is expected, such as gamma-encoded for linear.
@@ -36,6 +36,7 @@
 - Only preparing a photo may bend hue, or move a colour that's inside.
 - A photo has one measurement for all hues: the most chroma that any pixel has to give up. Colours
   within that much of the gamut's edge are eased inward, unless they're muted.
+- If an odd gamut has a hole among its muted colours, one in the hole is still brought inside.
 - A measurement is for one target's primaries and white, whatever its curve. Combining it with
   another target's, or applying it to another target, fails.
 - Measuring or preparing fails on just the pixels that `fit` fails on. A position counts from 0, in

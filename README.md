@@ -119,9 +119,8 @@ given an empty photo's measurement.
 | Rec. 2020 | 0.0012, 0.0031 | 0.7°, 1.7° | 0.025, 0.045 |
 | ProPhoto | 0.0004, 0.0031 | 0.2°, 1.7° | 0.030, 0.054 |
 
-In sRGB, lightness and hue only move near blue, apart from what becomes white or black. A target
-with imaginary primaries, such as ProPhoto, can have an edge among imaginary colours, as NOTES.md
-explains.
+In sRGB, lightness and hue only move near blue, apart from what becomes white or black. A target of
+your own with imaginary primaries can have an edge among imaginary colours, as NOTES.md explains.
 
 In bench/photo.stet, 12 million 8-bit Display P3 pixels took about 9 seconds on one core if they
 were mostly muted, and 17 if they were random colours. That includes measuring them.

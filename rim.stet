@@ -26,6 +26,10 @@ const cost_below_zero = 1.5
 // straying never pays in sRGB.
 const cost_above_one = 5.0
 
+// Within this much lightness of white, that cost grows without limit. Otherwise a gamut that's very
+// flat there, as ProPhoto is, would have chroma left at the point where colours become white.
+const near_white = 0.01
+
 // No colour of the gamut has one of Oklab's three responses below `lowest` or above `highest`.
 internal type Rim { to_channels: Matrix, lowest: Triple, highest: Triple }
 
@@ -67,7 +71,7 @@ internal fn Rim.chroma_at(self, lightness: F64, a: F64, b: F64) -> F64 {
 }
 
 // A chroma beyond which nothing is inside. Further out the channels level off, so that a distant
-// point could seem worth its cost. For real primaries, this also closes the rim at black and white.
+// point could seem worth its cost.
 fn Rim.farthest(self, lightness: F64, steps: Triple) -> F64 {
   var far = F64.infinity()
   for i, step in steps {
@@ -80,11 +84,12 @@ fn Rim.farthest(self, lightness: F64, steps: Triple) -> F64 {
 
 // The worth of each chroma at which the same channels are out of range as at `around`.
 fn worth(channels: [Cubic; 3], lightness: F64, around: F64) -> Cubic {
+  cost_above = cost_above_one * max(1.0, near_white / (1.0 - lightness))
   var cost = Cubic { constant: 0.0 }
   for channel in channels {
     light = channel.at(around)
     if light < 0.0 { cost -= channel * cost_below_zero }
-    if light > 1.0 { cost += (channel - Cubic { constant: 1.0 }) * cost_above_one }
+    if light > 1.0 { cost += (channel - Cubic { constant: 1.0 }) * cost_above }
   }
 
   // Light goes with the cube of lightness, so this gives a dark colour's rim a bright one's shape.

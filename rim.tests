@@ -34,7 +34,8 @@ test "the rim closes at black and at white" {
 // The worth of a colour, as the top of rim.stet describes it.
 fn plain_worth(profile: Profile, colour: Oklch) -> F64 {
   light = colour.to_space(Space.linear_rgb(profile))
-  cost = light.sum(channel => 1.5 * max(-channel, 0.0) + 5.0 * max(channel - 1.0, 0.0))
+  above = if colour.lightness > 0.99 { 0.05 / (1.0 - colour.lightness) } else { 5.0 }
+  cost = light.sum(channel => 1.5 * max(-channel, 0.0) + above * max(channel - 1.0, 0.0))
   colour.chroma - cost / (colour.lightness * colour.lightness)
 }
 
@@ -60,7 +61,7 @@ fn greatest(far: F64, worth_at: fn(F64) -> F64) -> F64 {
 test "in any gamut, the rim is the greatest worth that a scan finds, and isn't inside" (seed: Int) {
   var rng = random.new(seed)
   profile = any_profile(edit rng)
-  (lightness, hue) = (between(edit rng, 0.1, 0.99), between(edit rng, 0.0, 360.0))
+  (lightness, hue) = (between(edit rng, 0.1, 0.999), between(edit rng, 0.0, 360.0))
   steps = Model.oklab.responses([0.0, hue.to_radians().cos(), hue.to_radians().sin()])
   far = Rim.of(profile).farthest(lightness, steps)
 
@@ -69,5 +70,9 @@ test "in any gamut, the rim is the greatest worth that a scan finds, and isn't i
     greatest(far, chroma => plain_worth(profile, Oklch(lightness, chroma, hue))),
     1e-9,
   )
-  expect rim >= most_inside(profile, lightness, hue) - 1e-9
+
+  // As README.md says, `fit`'s answer only comes back to 1e-4 if it leaves one of the cones dark.
+  inside = most_inside(profile, lightness, hue)
+  has_a_dark_cone = steps.any(step => (lightness + inside * step).abs() < 1e-3 * lightness)
+  expect rim >= inside - if has_a_dark_cone { 1e-4 } else { 1e-9 }
 }

@@ -5,16 +5,18 @@ import colourspace {
   RgbSpace, Space, Srgb,
 }
 import random
-import ./helpers { any_profile, any_triple, between, hue_gap }
+import ./helpers { Aces, any_profile, any_triple, between, hue_gap }
 
-const real_profiles = [Srgb.profile, DisplayP3.profile, AdobeRgb.profile, Rec2020.profile]
+const built_in = [
+  Srgb.profile,
+  DisplayP3.profile,
+  AdobeRgb.profile,
+  Rec2020.profile,
+  ProPhoto.profile,
+]
 
 fn any_target(edit rng: random.Rng) -> Profile {
-  match rng.below(6) {
-    0 => ProPhoto.profile
-    1 => any_profile(edit rng)
-    else => real_profiles[rng.below(4)]
-  }
+  if rng.below(3) == 0 { any_profile(edit rng) } else { built_in[rng.below(built_in.size)] }
 }
 
 fn in_oklch(profile: Profile, channels: [F64; 3]) -> Oklch {
@@ -167,10 +169,23 @@ test "a smooth line of colours stays smooth in any target, measured or not" (see
   expect last_step(from, to, target, any_measurement(edit rng, target)) < 1e-6
 }
 
-test "with real primaries, so does one that goes on past black and white" (seed: Int) {
+test "in a built-in target, so does one that goes on past black and white" (seed: Int) {
   var rng = random.new(seed)
-  target = real_profiles[rng.below(4)]
+  target = built_in[rng.below(built_in.size)]
   from = Oklab { ..any_oklab(edit rng, 0.0), lightness: each(-0.02, 1.02) }
   to = Oklab { ..from, lightness: from.lightness.clamp(0.02, 0.98) }
   expect last_step(from, to, target, any_measurement(edit rng, target)) < 1e-6
+}
+
+// ProPhoto's surface is so flat next to white that straying above it would pay right up to there.
+test "a colour fades to white with no edge in ProPhoto too" {
+  colours = List.filled_by(3600, step => Oklch(1.0 - 1e-9, 0.3, F64(step) / 10.0))
+  expect Photo(colours).prepare<ProPhoto>().all(colour => colour.distance(Oklab(1, 0, 0)) < 1e-6)
+}
+
+test "an imaginary colour that's inside is only converted, even if it's as dark as black" {
+  colours = [Rgb<Aces>(0, 0, 1), Rgb<Aces>(0.9, 0.2, -0.1)]
+  expect colours[0].to<Oklab>().lightness < 0.0
+  expect Photo(colours).measure(Aces.profile).reach > 0.0
+  expect Photo(colours).prepare<Aces>()[0] == colours[0]
 }
