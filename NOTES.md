@@ -1,10 +1,7 @@
 # Notes
 
 ## Open questions about the spec
-- **What should preparing a photo do with an imaginary colour that's inside the target, and yet as
-  dark as black or as light as white?** No built-in target has one, but ACES2065-1's blue is darker
-  than black. It's only converted, since preparing a photo again must change nothing. Its neighbour
-  just outside the target becomes black or white, as asked, so there can be an edge between the two.
+None.
 
 ## Rules that must always hold
 1. I can't pass one kind of colour where another is expected, such as gamma-encoded for linear.
@@ -20,6 +17,9 @@
 8. A prepared photo is always inside the target, and preparing it again changes nothing.
 9. What's smooth in my photo stays smooth, within a tile and across tiles.
 10. Greys and muted colours, such as skin, are only converted, whatever else is in the photo.
+11. Adding a pixel to my photo never changes the answer for a colour that's 45 degrees or more from
+    it in hue.
+12. Strong colours that are outside keep their detail.
 
 ## Other rules
 - A gamma must be from 1 to 10, and an offset from 0 to 1. An offset above 0 needs a toe, whose
@@ -34,8 +34,12 @@
   HSL and HSV, that's only so if it moves X, Y and Z by at most 1e-11 of the grey's light, which
   narrows it for a steep curve or odd primaries of your own.
 - Only preparing a photo may bend hue, or move a colour that's inside.
-- A photo has one measurement for all hues: the most chroma that any pixel has to give up. Colours
-  within that much of the gamut's edge are eased inward, unless they're muted.
+- A photo is measured hue by hue. At its own hue, a pixel that's outside asks for as much room as
+  the chroma that it has to give up. Colours within that much of the gamut's edge are eased inward,
+  unless they're muted.
+- The room that a pixel asks for fades with the gap in hue, and is gone by 42 degrees, however far
+  outside the pixel is. Its lightness makes no difference to which colours give way. Pixels don't
+  add up: a hue gives way by the most that any of them asks for.
 - If an odd gamut has a hole among its muted colours, one in the hole is still brought inside.
 - A measurement is for one target's primaries and white, whatever its curve. Combining it with
   another target's, or applying it to another target, fails.

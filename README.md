@@ -120,7 +120,9 @@ given an empty photo's measurement.
 | ProPhoto | 0.0004, 0.0031 | 0.2°, 1.7° | 0.030, 0.054 |
 
 In sRGB, lightness and hue only move near blue, apart from what becomes white or black. A target of
-your own with imaginary primaries can have an edge among imaginary colours, as NOTES.md explains.
+your own with imaginary primaries can hold an imaginary colour that's as dark as black or as light
+as white, as ACES2065-1 holds its blue. That colour is only converted, while its neighbour just
+outside becomes black or white, so there can be an edge between the two. No built-in target has one.
 
 In bench/photo.stet, 12 million 8-bit Display P3 pixels took about 9 seconds on one core if they
 were mostly muted, and 17 if they were random colours. That includes measuring them.
