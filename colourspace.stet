@@ -12,11 +12,11 @@ part types/rgb
 part types/run_time
 part types/xyz
 
-import ./basis { Basis }
 import ./blend { Blend }
 import ./easing { Easing, is_bad }
 import ./gamut { is_finite, is_in_cube, is_showable, is_trimmed, meets_white_and_black }
 import ./matrix { map_three }
+import ./measurement
 import ./perceptual
 import ./profile
 import ./space { convert }
@@ -26,10 +26,12 @@ import ./white
 must not panic
 
 pub type Chromaticity = white.Chromaticity
+pub type DifferentTargets = measurement.DifferentTargets
 pub type HuePath = blend.HuePath
 pub type InvalidPrimaries = profile.InvalidPrimaries
 pub type InvalidTransfer = transfer.InvalidTransfer
 pub type InvalidWhite = white.InvalidWhite
+pub type Measurement = measurement.Measurement
 pub type NotFinite = gamut.NotFinite
 pub type Perceptual = perceptual.Perceptual
 pub type Primaries = profile.Primaries

@@ -13,12 +13,6 @@ PixelNotFinite is Shown {
   }
 }
 
-pub data DifferentTargets {}
-
-DifferentTargets is Shown {
-  fn text(self) -> Text { "the measurement was made for another target's gamut" }
-}
-
 // Some pixels, and what they mean. They may be a whole photo or one tile of it.
 pub type Photo { internal readonly space: Space, pixels: Pixels }
 
@@ -66,15 +60,6 @@ internal fn Photo.at(self, position: Size) -> [F64; 3] {
   }
 }
 
-// How far some pixels go outside one target's gamut.
-pub type Measurement {
-  internal readonly target: Basis,
-
-  // The most Oklab chroma that any of the pixels has to give up.
-  pub readonly reach: F64,
-}
-  claim @reach >= 0.0
-
 // The pixel at this position is the first one that `fit` would fail on.
 pub spec fn Photo.is_first_bad(self, target: Profile, position: Int) -> Bool {
   0 <= position < @size()
@@ -101,24 +86,13 @@ pub fn Photo.measure(self, target: Profile) -> Measurement fails PixelNotFinite 
   claim if fails PixelNotFinite { position } { @is_first_bad(target, position) }
 
   easing = Easing(target)
-  var reach = 0.0
+  var measurement = Measurement.empty(target.basis)
   for position in 0..@size() {
     excess = easing.excess(@space, @at(position)) catch _ { fail PixelNotFinite { position } }
-    if excess > reach { reach = excess }
+    measurement.add(excess)
   }
 
-  Measurement { target: target.basis, reach }
-}
-
-// The measurement of both sets of pixels together.
-pub fn Measurement.combined(self, other: Measurement) -> Measurement fails DifferentTargets {
-  claim fails == (@target != other.target)
-  claim if succeeds {
-    result.target == @target and result.reach == max(@reach, other.reach)
-  }
-
-  if @target != other.target { fail DifferentTargets {} }
-  if other.reach > @reach { other } else { self }
+  measurement
 }
 
 // The photo's colours, in order, inside the gamut of S. With no measurement, it takes its own. A
