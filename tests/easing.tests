@@ -27,10 +27,16 @@ fn most_chroma(profile: Profile, lightness: F64, hue: F64) -> F64 {
   in_oklch(profile, Oklch(lightness, 100, hue).fit_profile(profile)).chroma
 }
 
-// The measurement of some other photo, which is anything from inside to far outside.
+// The measurement of some other photo, which is anything from inside to far outside, at one hue, a
+// few or all of them.
 fn any_measurement(edit rng: random.Rng, target: Profile) -> Measurement {
   beyond = [-0.1, 10.0.pow(between(edit rng, -4.0, 0.0)), 10.0][rng.below(3)]
-  colours = [Oklch(0.6, most_chroma(target, 0.6, 29.0) + beyond, 29)]
+  (count, first) = ([1, 5, 60][rng.below(3)], between(edit rng, 0.0, 360.0))
+  colours = List.filled_by(count, i => {
+    hue = first + 360.0 * F64(i) / F64(count)
+    Oklch(0.6, most_chroma(target, 0.6, hue) + beyond, hue)
+  })
+
   Photo(colours).measure(target)
 }
 
@@ -93,7 +99,7 @@ test "a grey or a muted colour is only converted, whatever the target and the ph
 
 test "so it is at the hues where sRGB shows its most chroma beyond a gap" {
   hue = 264.0 + F64(each(0..25)) * 0.01
-  colours = [Oklch(0.4, most_chroma(Srgb.profile, 0.4, hue) / 2.0 - 1e-9, hue), Oklch(0.4, 9, 0)]
+  colours = [Oklch(0.4, most_chroma(Srgb.profile, 0.4, hue) / 2.0 - 1e-9, hue), Oklch(0.4, 9, hue)]
   expect Photo(colours).prepare<Srgb>()[0] == colours[0].to<Rgb<Srgb>>()
 }
 
@@ -184,8 +190,10 @@ test "a colour fades to white with no edge in ProPhoto too" {
 }
 
 test "an imaginary colour that's inside is only converted, even if it's as dark as black" {
-  colours = [Rgb<Aces>(0, 0, 1), Rgb<Aces>(0.9, 0.2, -0.1)]
-  expect colours[0].to<Oklab>().lightness < 0.0
+  blue = Rgb<Aces>(0, 0, 1)
+  expect blue.to<Oklab>().lightness < 0.0
+
+  colours = [blue, Rgb<Aces>(0.9, 0.2, -0.1), Oklch(0.5, 9, blue.to<Oklch>().hue).to<Rgb<Aces>>()]
   expect Photo(colours).measure(Aces.profile).reach > 0.0
   expect Photo(colours).prepare<Aces>()[0] == colours[0]
 }
