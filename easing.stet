@@ -1,10 +1,12 @@
 // What preparing a photo does to one pixel. It measures how much chroma the pixel has beyond the
-// target's rim, and eases it inward by as much as the whole photo needs.
+// target's rim, and eases it inward by as much as the photo needs near that hue.
 
+import ./form { Form }
 import ./gamut {
   NotFinite, is_finite, is_in_cube, is_showable, is_trimmed, meets_white_and_black, trimmed,
 }
 import ./matrix { Triple }
+import ./measurement { Excess, Measurement }
 import ./profile { Profile }
 import ./rim { Rim }
 import ./space { Space, convert }
@@ -27,35 +29,39 @@ internal spec fn is_bad(target: Profile, from: Space, coordinates: Triple) -> Bo
 }
 
 // The chroma that a colour has beyond the rim. One that becomes white or black needs no room.
-internal fn Easing.excess(self, from: Space, coordinates: Triple) -> F64 fails NotFinite {
+internal fn Easing.excess(self, from: Space, coordinates: Triple) -> Excess? fails NotFinite {
   spec lightness = convert(from, oklab, coordinates)[0]
 
   claim fails == is_bad(@target, from, coordinates)
-  claim if succeeds { result >= 0.0 }
-  claim if succeeds and not (is_outside(@target, from, coordinates) and 0.0 < lightness < 1.0) {
-    result == 0.0
+  claim if succeeds {
+    if result is some(excess) { excess.chroma > 0.0 }
   }
 
-  if @is_inside(from, coordinates) { return 0.0 }
+  claim if succeeds and not (is_outside(@target, from, coordinates) and 0.0 < lightness < 1.0) {
+    result is none
+  }
+
+  if @is_inside(from, coordinates) { return none }
 
   lab = convert(from, oklab, coordinates)
   if not lab.all(value => value.is_finite()) { fail NotFinite {} }
-  tint = Tint.of(lab) else return 0.0
-  excess = tint.chroma - @rim.chroma_at(tint.lightness, tint.a, tint.b)
-  if excess > 0.0 { excess } else { 0.0 }
+  tint = try Tint.of(lab)
+  chroma = tint.chroma - @rim.chroma_at(tint.lightness, tint.a, tint.b)
+  if chroma > 0.0 { Excess { chroma, hue: hue_of(lab) } } else { none }
 }
 
-// The target's encoded channels, for a colour in a photo whose greatest excess is `reach`.
-internal fn Easing.apply(self, reach: F64, from: Space, coordinates: Triple) -> Triple
+// The target's encoded channels, for a colour in a photo that has this measurement.
+internal fn Easing.apply(self, measurement: Measurement, from: Space, coordinates: Triple) -> Triple
     fails NotFinite {
   spec plain = convert(from, Space.rgb(@target), coordinates)
   spec held = convert(from, oklab, coordinates)
+  spec has_room = measurement.reach == 0.0 or measurement.reach_at(hue_of(held)) == 0.0
   spec is_muted =
     is_showable(convert(oklab, Space.linear_rgb(@target), [held[0], 2.0 * held[1], 2.0 * held[2]]))
 
   claim fails == is_bad(@target, from, coordinates)
   claim if succeeds { is_in_cube(result) }
-  claim if not is_outside(@target, from, coordinates) and (reach == 0.0 or is_muted) {
+  claim if not is_outside(@target, from, coordinates) and (has_room or is_muted) {
     succeeds and is_trimmed(result, plain)
   }
 
@@ -63,7 +69,9 @@ internal fn Easing.apply(self, reach: F64, from: Space, coordinates: Triple) -> 
     meets_white_and_black(result, held[0], :oklab)
   }
 
-  if reach == 0.0 and @is_inside(from, coordinates) { return @converted(from, coordinates) }
+  if measurement.reach == 0.0 and @is_inside(from, coordinates) {
+    return @converted(from, coordinates)
+  }
 
   // Mapping the colour by itself deals with grey, white, black and what isn't finite.
   lab = convert(from, oklab, coordinates)
@@ -73,6 +81,10 @@ internal fn Easing.apply(self, reach: F64, from: Space, coordinates: Triple) -> 
   if gamut.is_inside(@target, oklab, [lab[0], 2.0 * lab[1], 2.0 * lab[2]]) {
     return @converted(from, coordinates)
   }
+
+  // Rounding can put a colour on the surface beyond the rim, so this isn't left to `eased`.
+  reach = measurement.reach_at(hue_of(lab))
+  if reach == 0.0 and @is_inside(from, coordinates) { return @converted(from, coordinates) }
 
   rim = @rim.chroma_at(tint.lightness, tint.a, tint.b)
   chroma = eased(tint.chroma, rim, reach) else return @converted(from, coordinates)
@@ -102,6 +114,9 @@ fn eased(chroma: F64, rim: F64, reach: F64) -> F64? {
   // This curve leaves the knee with a slope of 1, so there's no crease, and it never levels off.
   knee + 1.0 / (1.0 / (chroma - knee) + (1.0 / room - 1.0 / (room + reach)))
 }
+
+// An Oklab colour's hue, as Oklch gives it.
+internal fn hue_of(lab: Triple) -> F64 { Form.polar.from_rectangular(lab)[2] }
 
 // A colour between black and white that has a hue. `a` and `b` are that hue's at a chroma of 1.
 data Tint { lightness: F64, chroma: F64, a: F64, b: F64 }

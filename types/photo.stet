@@ -72,10 +72,11 @@ pub spec fn Photo.is_measured_by(self, target: Profile, measurement: Measurement
   easing = Easing(target)
   measurement.target == target.basis
     and (every i in 0..@size() {
-      easing.excess(@space, @at(i)) returns excess and excess <= measurement.reach
+      easing.excess(@space, @at(i)) returns found
+        and if found is some(excess) { excess.chroma <= measurement.reach }
     })
     and (measurement.reach == 0.0 or any i in 0..@size() {
-      easing.excess(@space, @at(i)) returns excess and excess == measurement.reach
+      easing.excess(@space, @at(i)) returns some(excess) and excess.chroma == measurement.reach
     })
 }
 
@@ -88,8 +89,8 @@ pub fn Photo.measure(self, target: Profile) -> Measurement fails PixelNotFinite 
   easing = Easing(target)
   var measurement = Measurement.empty(target.basis)
   for position in 0..@size() {
-    excess = easing.excess(@space, @at(position)) catch _ { fail PixelNotFinite { position } }
-    measurement.add(excess)
+    found = easing.excess(@space, @at(position)) catch _ { fail PixelNotFinite { position } }
+    if found is some(excess) { measurement.add(excess) }
   }
 
   measurement
@@ -132,9 +133,9 @@ fn nearest_level(channel: F64, top: u16) -> Int {
   (channel * F64(top)).round().to_int_clamped(0, top)
 }
 
-spec fn Photo.reach_for(self, target: Profile, given: Measurement?) -> F64 {
-  if given is some(other) { return other.reach }
-  if @measure(target) returns own { own.reach } else { 0.0 }
+spec fn Photo.measurement_for(self, target: Profile, given: Measurement?) -> Measurement {
+  if given is some(other) { return other }
+  if @measure(target) returns own { own } else { Measurement.empty(target.basis) }
 }
 
 fn Photo.prepared<Out: Plain>(
@@ -143,7 +144,7 @@ fn Photo.prepared<Out: Plain>(
   given: Measurement?,
   write: pure fn([F64; 3]) -> Out,
 ) -> List<Out> fails PixelNotFinite | DifferentTargets {
-  spec reach = @reach_for(target, given)
+  spec used = @measurement_for(target, given)
 
   claim succeeds
     == ((if given is some(other) { other.target == target.basis })
@@ -151,7 +152,7 @@ fn Photo.prepared<Out: Plain>(
   claim if fails PixelNotFinite { position } { @is_first_bad(target, position) }
   claim if succeeds {
     result.size == @size() and every i in 0..@size() {
-      Easing(target).apply(reach, @space, @at(i)) returns channels
+      Easing(target).apply(used, @space, @at(i)) returns channels
         and identical(result[i], write(channels))
     }
   }
@@ -163,7 +164,7 @@ fn Photo.prepared<Out: Plain>(
   var prepared = List<Out>()
   prepared.reserve(@size())
   for position in 0..@size() {
-    channels = easing.apply(measurement.reach, @space, @at(position)) catch _ {
+    channels = easing.apply(measurement, @space, @at(position)) catch _ {
       fail PixelNotFinite { position }
     }
 
