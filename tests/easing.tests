@@ -197,3 +197,123 @@ test "an imaginary colour that's inside is only converted, even if it's as dark 
   expect Photo(colours).measure(Aces.profile).reach > 0.0
   expect Photo(colours).prepare<Aces>()[0] == colours[0]
 }
+
+// Colours of any hue, from muted to absurdly far outside. Some are right on the target's surface.
+fn any_colours(edit rng: random.Rng, target: Profile, count: Size) -> List<Oklch> {
+  List.filled_by(count, _ => {
+    (lightness, hue) = (between(edit rng, 0.01, 0.99), between(edit rng, 0.0, 360.0))
+    share = [between(edit rng, 0.4, 1.0), 1.0, between(edit rng, 1.0, 2.0), 1e200][rng.below(4)]
+    Oklch(lightness, share * most_chroma(target, lightness, hue), hue)
+  })
+}
+
+test "a pixel makes no difference 45 degrees away, in the photo or behind a measurement" (
+  seed: Int,
+) {
+  var rng = random.new(seed)
+  target = any_target(edit rng)
+  extra = any_colours(edit rng, target, 1)
+  var colours = any_colours(edit rng, target, 6)
+  colours[0].hue = extra[0].hue + 45.0
+  colours[1].hue = extra[0].hue - 45.0
+  together = colours + extra
+  (photo, tile) = (Photo(colours), Photo(extra).measure(target))
+  empty = Photo(colours[..0]).measure(target)
+
+  for (without, with_extra) in [
+    (photo.prepare_profile(target), Photo(together).prepare_profile(target)),
+    (
+      photo.prepare_profile(target),
+      photo.prepare_profile(target, tile.combined(photo.measure(target))),
+    ),
+    (photo.prepare_profile(target, empty), photo.prepare_profile(target, tile)),
+  ] {
+    for i, colour in colours {
+      if i < 2 or hue_gap(colour.hue, extra[0].hue) >= 45.0 { expect with_extra[i] == without[i] }
+    }
+  }
+}
+
+fn any_channel(edit rng: random.Rng) -> F64 { [0.0, rng.float(), 1.0][rng.below(3)] }
+
+test "a colour that's inside is only converted, unless one that's outside is within 45 degrees" (
+  seed: Int,
+) {
+  var rng = random.new(seed)
+  target = any_target(edit rng)
+  others = any_colours(edit rng, target, 4)
+  inside =
+    List.filled_by(20, _ => [any_channel(edit rng), any_channel(edit rng), any_channel(edit rng)])
+  prepared = Photo.from_space(Space.rgb(target), inside)
+    .prepare_profile(target, Photo(others).measure(target))
+  for i, channels in inside {
+    hue = in_oklch(target, channels).hue
+    if others.all(other => hue_gap(other.hue, hue) >= 45.0) { expect prepared[i] == channels }
+  }
+}
+
+test "the reach is the most that any pixel gives up, and tiles measure as the whole" (seed: Int) {
+  var rng = random.new(seed)
+  colours = any_colours(edit rng, Srgb.profile, 12)
+  tiles = colours.map(colour => Photo([colour]).measure(Srgb.profile))
+  expect Photo(colours).measure(Srgb.profile).reach == tiles.map(tile => tile.reach).max()
+
+  var whole = tiles[0]
+  for tile in reverse tiles { whole = whole.combined(tile) }
+  expect whole.reach == tiles.map(tile => tile.reach).max()
+  expect Photo(colours).prepare<Srgb>(whole) == Photo(colours).prepare<Srgb>()
+}
+
+test "a colour gives way no more than if each pixel near it were at its own hue" (seed: Int) {
+  var rng = random.new(seed)
+  (lightness, hue) = (between(edit rng, 0.01, 0.99), between(edit rng, -90.0, 240.0))
+  edge = most_chroma(Srgb.profile, lightness, hue)
+  others = any_colours(edit rng, Srgb.profile, 8)
+  moved = others.filter(other => hue_gap(other.hue, hue) < 45.0).map(other => {
+    Oklch(lightness, edge + Photo([other]).measure(Srgb.profile).reach, hue)
+  })
+
+  colours = [Oklch(lightness, edge, hue)]
+  [chroma, least] = [others, moved].map(pixels => {
+    Photo(colours).prepare<Srgb>(Photo(pixels).measure(Srgb.profile))[0].to<Oklch>().chroma
+  }) else panic("there are two")
+
+  expect chroma >= least - 1e-8
+}
+
+test "strong colours keep their detail at every hue, whatever else is outside" (seed: Int) {
+  var rng = random.new(seed)
+  others = any_colours(edit rng, Srgb.profile, rng.below(6))
+
+  // Round hues are tried too, since those are where a measurement might be divided.
+  hue = each(between(edit rng, 0.0, 360.0), 6.0 * F64(rng.below(61)), -1e-13)
+  lightness = between(edit rng, 0.1, 0.95)
+  (edge, beyond) = (most_chroma(Srgb.profile, lightness, hue), between(edit rng, 0.001, 0.3))
+  ray = List.filled_by(101, i => Oklch(lightness, edge + beyond * F64(i) / 100.0, hue))
+  colours = ray + others
+  chromas = Photo(colours).prepare<Srgb>().map(colour => colour.to<Oklch>().chroma)
+  expect every i in 1..101 { chromas[i] > chromas[i - 1] }
+}
+
+test "a sweep of hues stays smooth as it passes a pixel, however far outside that is" {
+  far_out = [Oklch(0.6, each(0.35, 10.0, 1e200, F64.max_value()), each(0.0, 29.0, 145.6, 357.0))]
+  (lightness, chroma) = each((0.2, 0.08), (0.6, 0.2), (0.6, 0.4), (0.87, 0.29))
+  sweep = List.filled_by(1001, i => Oklch(lightness, chroma, far_out[0].hue + F64(i - 500) / 10.0))
+  alone = Photo(sweep).prepare<Srgb>(Photo(sweep[..0]).measure(Srgb.profile))
+  beside = Photo(sweep).prepare<Srgb>(Photo(far_out).measure(Srgb.profile))
+  expect every i in 1..1001 {
+    beside[i].distance(beside[i - 1]) <= alone[i].distance(alone[i - 1]) + 0.001
+  }
+}
+
+test "a light whose hue drifts from frame to frame makes no other colour flicker" {
+  coat = Rgb<Srgb>(1, 0, 0).to<Oklch>()
+  chroma = each(0.4, 1e200)
+  frames = List.filled_by(1001, i => {
+    colours = [coat, Oklch(0.6, chroma, coat.hue + F64(i - 500) / 10.0)]
+    Photo(colours).prepare<Srgb>()[0]
+  })
+
+  expect frames[500].distance(coat) > 0.04
+  expect every i in 1..1001 { frames[i].distance(frames[i - 1]) <= 0.001 }
+}
