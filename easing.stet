@@ -30,14 +30,14 @@ internal spec fn is_bad(target: Profile, from: Space, coordinates: Triple) -> Bo
 
 // The chroma that a colour has beyond the rim. One that becomes white or black needs no room.
 internal fn Easing.excess(self, from: Space, coordinates: Triple) -> Excess? fails NotFinite {
-  spec lightness = convert(from, oklab, coordinates)[0]
+  spec held = convert(from, oklab, coordinates)
 
   claim fails == is_bad(@target, from, coordinates)
   claim if succeeds {
-    if result is some(excess) { excess.chroma > 0.0 }
+    if result is some(excess) { identical(excess.hue, hue_of(held)) }
   }
 
-  claim if succeeds and not (is_outside(@target, from, coordinates) and 0.0 < lightness < 1.0) {
+  claim if succeeds and not (is_outside(@target, from, coordinates) and 0.0 < held[0] < 1.0) {
     result is none
   }
 
@@ -55,19 +55,22 @@ internal fn Easing.apply(self, measurement: Measurement, from: Space, coordinate
     fails NotFinite {
   spec plain = convert(from, Space.rgb(@target), coordinates)
   spec held = convert(from, oklab, coordinates)
-  spec has_room = measurement.reach == 0.0 or measurement.reach_at(hue_of(held)) == 0.0
+  spec reach = measurement.reach_at(hue_of(held))
   spec is_muted =
     is_showable(convert(oklab, Space.linear_rgb(@target), [held[0], 2.0 * held[1], 2.0 * held[2]]))
 
   claim fails == is_bad(@target, from, coordinates)
   claim if succeeds { is_in_cube(result) }
-  claim if not is_outside(@target, from, coordinates) and (has_room or is_muted) {
+  claim if not is_outside(@target, from, coordinates)
+      and (measurement.reach == 0.0 or reach == 0.0 or is_muted) {
     succeeds and is_trimmed(result, plain)
   }
 
   claim if succeeds and is_outside(@target, from, coordinates) {
     meets_white_and_black(result, held[0], :oklab)
   }
+
+  claim if succeeds { @is_answer(result, reach, from, coordinates) }
 
   if measurement.reach == 0.0 and @is_inside(from, coordinates) {
     return @converted(from, coordinates)
@@ -82,8 +85,35 @@ internal fn Easing.apply(self, measurement: Measurement, from: Space, coordinate
     return @converted(from, coordinates)
   }
 
+  @give_way(tint, measurement.reach_at(hue_of(lab)), from, coordinates)
+}
+
+// A colour's answer depends on nothing in the measurement but the reach at its own hue.
+spec fn Easing.is_answer(
+  self,
+  channels: Triple,
+  reach: F64,
+  from: Space,
+  coordinates: Triple,
+) -> Bool {
+  lab = convert(from, oklab, coordinates)
+  tint = Tint.of(lab)
+    else return gamut.fit(@target, from, coordinates, :oklab) returns alone and channels == alone
+  if gamut.is_inside(@target, oklab, [lab[0], 2.0 * lab[1], 2.0 * lab[2]]) {
+    channels == @converted(from, coordinates)
+  } else {
+    channels == @give_way(tint, reach, from, coordinates)
+  }
+}
+
+// For a strong colour, given the reach at its hue.
+fn Easing.give_way(self, tint: Tint, reach: F64, from: Space, coordinates: Triple) -> Triple {
+  claim is_in_cube(result)
+  claim if reach == 0.0 and not is_outside(@target, from, coordinates) {
+    result == @converted(from, coordinates)
+  }
+
   // Rounding can put a colour on the surface beyond the rim, so this isn't left to `eased`.
-  reach = measurement.reach_at(hue_of(lab))
   if reach == 0.0 and @is_inside(from, coordinates) { return @converted(from, coordinates) }
 
   rim = @rim.chroma_at(tint.lightness, tint.a, tint.b)

@@ -48,11 +48,11 @@ internal spec fn is_showable(light: Triple) -> Bool {
   is_finite(light) and every channel in light { -slack <= channel <= 1.0 + slack }
 }
 
-// Each channel is as it was, except that one beyond 0 or 1 is now at that limit.
+// Each channel is as it was, except that one beyond 0 or 1 is now at that limit, and NaN is 0.
 internal spec fn is_trimmed(channels: Triple, before: Triple) -> Bool {
   every i in 0..3 {
     (if 0.0 <= before[i] <= 1.0 { channels[i] == before[i] })
-      and (if before[i] < 0.0 { channels[i] == 0.0 })
+      and (if before[i] < 0.0 or before[i].is_nan() { channels[i] == 0.0 })
       and (if before[i] > 1.0 { channels[i] == 1.0 })
   }
 }

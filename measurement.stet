@@ -7,7 +7,7 @@
 
 import ./basis { Basis }
 
-const mark_count = 60
+internal const mark_count = 60
 const degrees_per_mark = 360.0 / F64(mark_count)
 
 // A pixel asks for nothing this many marks away. A colour looks one mark further, which makes 42
@@ -24,7 +24,7 @@ DifferentTargets is Shown {
 }
 
 // The Oklab chroma that one pixel has to give up, and its hue, from 0 to 360 degrees.
-internal data Excess { chroma: F64, hue: F64 }
+internal data Excess { chroma: F64, hue: F64 } where chroma > 0.0
 
 // How far some pixels go outside one target's gamut, at each hue.
 pub type Measurement {
@@ -35,6 +35,7 @@ pub type Measurement {
   internal readonly marks: [F64; mark_count],
 }
   claim @reach >= 0.0
+  claim every held in @marks { identical(held, 0.0) or 0.0 < held <= @reach }
 
 // The measurement of no pixels.
 internal fn Measurement.empty(target: Basis) -> Measurement {
@@ -42,6 +43,11 @@ internal fn Measurement.empty(target: Basis) -> Measurement {
 }
 
 internal fn Measurement.add(edit self, excess: Excess) {
+  claim identical(@target, old @target) and @reach == max(old @reach, excess.chroma)
+  claim every mark in 0..mark_count {
+    @marks[mark] == max((old @marks)[mark], excess.asked_at(mark))
+  }
+
   @reach = max(@reach, excess.chroma)
   for mark in 0..mark_count { @marks[mark] = max(@marks[mark], excess.asked_at(mark)) }
 }
@@ -50,7 +56,9 @@ internal fn Measurement.add(edit self, excess: Excess) {
 pub fn Measurement.combined(self, other: Measurement) -> Measurement fails DifferentTargets {
   claim fails == (@target != other.target)
   claim if succeeds {
-    result.target == @target and result.reach == max(@reach, other.reach)
+    result.target == @target
+      and result.reach == max(@reach, other.reach)
+      and every mark in 0..mark_count { result.marks[mark] == max(@marks[mark], other.marks[mark]) }
   }
 
   if @target != other.target { fail DifferentTargets {} }
@@ -61,13 +69,26 @@ pub fn Measurement.combined(self, other: Measurement) -> Measurement fails Diffe
 
 // How far beyond the rim the colours of one hue have to make room for.
 internal fn Measurement.reach_at(self, hue: F64) -> F64 {
-  position = hue / degrees_per_mark
-  before = position.to_int_clamped(0, mark_count - 1)
-  between(@marks[before], @marks[(before + 1) % mark_count], position - F64(before))
+  claim 0.0 <= result <= @reach
+
+  (before, after) = marks_beside(hue)
+  between(@marks[before], @marks[after], hue / degrees_per_mark - F64(before))
+}
+
+internal fn marks_beside(hue: F64) -> (Int, Int) {
+  claim 0 <= result.0 < mark_count and 0 <= result.1 < mark_count
+  claim if 0.0 <= hue <= 360.0 {
+    F64(result.0) <= hue / degrees_per_mark <= F64(result.0) + 1.0
+  }
+
+  before = (hue / degrees_per_mark).to_int_clamped(0, mark_count - 1)
+  (before, (before + 1) % mark_count)
 }
 
 // The reach that a pixel asks for at one mark.
-fn Excess.asked_at(self, mark: Int) -> F64 {
+internal fn Excess.asked_at(self, mark: Int) -> F64 {
+  claim 0.0 <= result <= @chroma
+
   apart = (@hue / degrees_per_mark - F64(mark)).abs()
   gap = min(apart, F64(mark_count) - apart)
   if gap <= 1.0 { return @chroma }
@@ -77,8 +98,46 @@ fn Excess.asked_at(self, mark: Int) -> F64 {
 // The reach that's a share of the way from one to another, going by how far they move colours. On a
 // straight line, a huge reach would have its full effect right up to the end, and make an edge.
 fn between(from: F64, to: F64, share: F64) -> F64 {
+  claim if from >= 0.0 and to >= 0.0 { min(from, to) <= result <= max(from, to) }
+
   reach = 1.0 / ((1.0 - share) / (from + ample_reach) + share / (to + ample_reach)) - ample_reach
 
   // This only undoes rounding, which would otherwise cost a pixel some of its room.
   reach.max_ignoring_nan(min(from, to)).min_ignoring_nan(max(from, to))
+}
+
+// Two hues are 45 degrees or more apart, the short way round.
+internal spec fn are_far_apart(a: F64, b: F64) -> Bool {
+  0.0 <= a <= 360.0 and 0.0 <= b <= 360.0 and 45.0 <= (a - b).abs() <= 315.0
+}
+
+internal proof fn a_far_pixel_asks_for_nothing(excess: Excess, hue: F64) {
+  require are_far_apart(excess.hue, hue)
+
+  claim excess.asked_at(marks_beside(hue).0) == 0.0
+  claim excess.asked_at(marks_beside(hue).1) == 0.0
+
+  (before, after) = marks_beside(hue)
+  position = excess.hue / degrees_per_mark
+  prove 7.4 <= (position - hue / degrees_per_mark).abs() <= 52.6
+  prove 6.3 <= (position - F64(before)).abs() <= 53.7
+  prove F64(after) == F64(before) + 1.0 or (F64(after) == 0.0 and F64(before) == 59.0)
+  prove 6.3 <= (position - F64(after)).abs() <= 53.7
+}
+
+internal proof fn a_pixel_asks_for_all_beside_it(excess: Excess) {
+  require 0.0 <= excess.hue <= 360.0
+
+  claim excess.asked_at(marks_beside(excess.hue).0) == excess.chroma
+  claim excess.asked_at(marks_beside(excess.hue).1) == excess.chroma
+
+  (before, after) = marks_beside(excess.hue)
+  position = excess.hue / degrees_per_mark
+  prove (position - F64(before)).abs() <= 1.0 by { cases before }
+  if before == 59 {
+    prove after == 0 and 59.0 <= position <= 60.0
+  } else {
+    prove F64(after) - 1.0 <= position <= F64(after)
+    prove (position - F64(after)).abs() <= 1.0 by { cases after }
+  }
 }

@@ -4,7 +4,13 @@ import ./colourspace {
   Colour, DisplayP3, Gradient, HuePath, LinearRgb, Measurement, Perceptual, Photo, Profile, Rgb,
   RgbSpace, Space, Srgb,
 }
-import ./gamut { is_in_cube }
+import ./easing { Easing, hue_of, is_outside }
+import ./gamut { is_in_cube, is_trimmed }
+import ./measurement {
+  a_far_pixel_asks_for_nothing, a_pixel_asks_for_all_beside_it, are_far_apart, mark_count,
+  marks_beside,
+}
+import ./space { convert }
 
 // For any profile, built in or not, and a colour in any space.
 pub proof fn mapping_twice_equals_mapping_once(
@@ -85,6 +91,13 @@ pub proof fn a_typed_photo_is_inside_and_stays<S: RgbSpace>(
       and Photo(once).prepare<S>() returns twice
       and twice == once
   }
+
+  if photo.prepare<S>(measurement) returns once {
+    again = Photo(once)
+    prove every i in 0..once.size { is_in_cube(again.at(i)) }
+    prove every i in 0..once.size { not is_outside(S.profile, again.space, again.at(i)) }
+    prove again.measure(S.profile) returns own and own.reach == 0.0
+  }
 }
 
 // A pixel's answer doesn't depend on where it is, or on which tile it's in.
@@ -118,6 +131,189 @@ pub proof fn two_tiles_measure_as_the_whole(
       and Photo.from_space(source, whole).measure(target) returns all {
     a.combined(b) returns both and both == all and b.combined(a) returns swapped and swapped == all
   }
+
+  (one, two) = (Photo.from_space(source, first), Photo.from_space(source, second))
+  joined = Photo.from_space(source, whole)
+  prove every i in 0..first.size { identical(one.at(i), joined.at(i)) }
+  prove every i in 0..second.size { identical(two.at(i), joined.at(first.size + i)) }
+  prove every i in first.size..whole.size { identical(two.at(i - first.size), joined.at(i)) }
+  if one.measure(target) returns a
+      and two.measure(target) returns b
+      and joined.measure(target) returns all {
+    prove all.reach == max(a.reach, b.reach)
+    prove every mark in 0..mark_count { a.marks[mark] <= all.marks[mark] }
+    prove every mark in 0..mark_count { b.marks[mark] <= all.marks[mark] }
+    prove every mark in 0..mark_count { all.marks[mark] == max(a.marks[mark], b.marks[mark]) }
+    prove a.target == target.basis and b.target == target.basis and all.target == target.basis
+    the_greatest_of_two_is_their_combination(a, b, all)
+  }
+}
+
+proof fn the_greatest_of_two_is_their_combination(
+  a: Measurement,
+  b: Measurement,
+  all: Measurement,
+) {
+  require a.target == all.target, b.target == all.target, all.reach == max(a.reach, b.reach)
+  require every mark in 0..mark_count { all.marks[mark] == max(a.marks[mark], b.marks[mark]) }
+
+  claim a.combined(b) returns both and both == all
+  claim b.combined(a) returns swapped and swapped == all
+}
+
+pub spec fn hue_at(photo: Photo, position: Size) -> F64 {
+  require position < photo.size()
+
+  hue_of(convert(photo.space, Space.lab(:oklab), photo.at(position)))
+}
+
+// The pixel is inside, or its hue is 45 degrees or more from this one.
+pub spec fn is_inside_or_far(photo: Photo, position: Size, target: Profile, hue: F64) -> Bool {
+  require position < photo.size()
+
+  not is_outside(target, photo.space, photo.at(position))
+    or are_far_apart(hue_at(photo, position), hue)
+}
+
+// Each pixel of `a` that's outside, and within 45 degrees of the hue, is somewhere in `b` too.
+pub spec fn shares_near_pixels(a: Photo, b: Photo, target: Profile, hue: F64) -> Bool {
+  every i in 0..a.size() {
+    is_inside_or_far(a, i, target, hue) or any j in 0..b.size() { identical(a.at(i), b.at(j)) }
+  }
+}
+
+// This covers adding or removing any number of such pixels, anywhere in the photo.
+pub proof fn far_pixels_make_no_difference(a: Photo, i: Size, b: Photo, j: Size, target: Profile) {
+  require i < a.size(), j < b.size(), identical(a.space, b.space), identical(a.at(i), b.at(j))
+  require shares_near_pixels(a, b, target, hue_at(a, i))
+  require shares_near_pixels(b, a, target, hue_at(a, i))
+
+  claim if a.prepare_profile(target) returns from_a and b.prepare_profile(target) returns from_b {
+    from_a[i] == from_b[j]
+  }
+
+  if a.measure(target) returns of_a and b.measure(target) returns of_b {
+    near_pixels_set_the_marks(a, b, target, hue_at(a, i))
+    near_pixels_set_the_marks(b, a, target, hue_at(a, i))
+    only_the_marks_beside_a_hue_matter(a, i, target, of_a, of_b)
+  }
+}
+
+// The same for the pixels behind a measurement, which is combined with any other.
+pub proof fn a_far_tile_makes_no_difference(
+  photo: Photo,
+  i: Size,
+  tile: Photo,
+  target: Profile,
+  others: Measurement,
+) {
+  require i < photo.size()
+  require every j in 0..tile.size() { is_inside_or_far(tile, j, target, hue_at(photo, i)) }
+
+  claim if tile.measure(target) returns far
+      and others.combined(far) returns both
+      and photo.prepare_profile(target, others) returns without
+      and photo.prepare_profile(target, both) returns with_tile {
+    with_tile[i] == without[i]
+  }
+
+  if tile.measure(target) returns far and others.combined(far) returns both {
+    far_pixels_leave_the_marks_empty(tile, target, hue_at(photo, i))
+    only_the_marks_beside_a_hue_matter(photo, i, target, others, both)
+  }
+}
+
+// The measured pixels may be the photo's own.
+pub proof fn a_colour_inside_gives_way_only_to_near_pixels(
+  photo: Photo,
+  i: Size,
+  measured: Photo,
+  target: Profile,
+) {
+  require i < photo.size(), not is_outside(target, photo.space, photo.at(i))
+  require every j in 0..measured.size() { is_inside_or_far(measured, j, target, hue_at(photo, i)) }
+
+  claim if measured.measure(target) returns measurement
+      and photo.prepare_profile(target, measurement) returns prepared {
+    is_trimmed(prepared[i], convert(photo.space, Space.rgb(target), photo.at(i)))
+  }
+
+  far_pixels_leave_the_marks_empty(measured, target, hue_at(photo, i))
+}
+
+// A colour beyond the reach at its hue would lose its detail. No pixel that was measured is, alone
+// or combined with any others.
+pub proof fn a_measured_pixel_has_room(
+  photo: Photo,
+  i: Size,
+  target: Profile,
+  others: Measurement,
+) {
+  require i < photo.size(), 0.0 <= hue_at(photo, i) <= 360.0
+
+  claim if Easing(target).excess(photo.space, photo.at(i)) returns some(excess)
+      and photo.measure(target) returns own {
+    own.reach_at(hue_at(photo, i)) >= excess.chroma
+      and if own.combined(others) returns both { both.reach_at(hue_at(photo, i)) >= excess.chroma }
+  }
+
+  if Easing(target).excess(photo.space, photo.at(i)) returns some(excess) {
+    a_pixel_asks_for_all_beside_it(excess)
+  }
+}
+
+proof fn far_pixels_leave_the_marks_empty(photo: Photo, target: Profile, hue: F64) {
+  require every i in 0..photo.size() { is_inside_or_far(photo, i, target, hue) }
+
+  claim if photo.measure(target) returns own {
+    own.marks[marks_beside(hue).0] == 0.0 and own.marks[marks_beside(hue).1] == 0.0
+  }
+
+  far_pixels_ask_for_nothing(photo, target, hue)
+}
+
+proof fn near_pixels_set_the_marks(a: Photo, b: Photo, target: Profile, hue: F64) {
+  require identical(a.space, b.space), shares_near_pixels(a, b, target, hue)
+
+  claim if a.measure(target) returns of_a and b.measure(target) returns of_b {
+    of_a.marks[marks_beside(hue).0] <= of_b.marks[marks_beside(hue).0]
+      and of_a.marks[marks_beside(hue).1] <= of_b.marks[marks_beside(hue).1]
+  }
+
+  far_pixels_ask_for_nothing(a, target, hue)
+}
+
+proof fn far_pixels_ask_for_nothing(photo: Photo, target: Profile, hue: F64) {
+  claim every i in 0..photo.size() {
+    if is_inside_or_far(photo, i, target, hue)
+        and Easing(target).excess(photo.space, photo.at(i)) returns some(excess) {
+      excess.asked_at(marks_beside(hue).0) == 0.0 and excess.asked_at(marks_beside(hue).1) == 0.0
+    }
+  } by {
+    if is_inside_or_far(photo, i, target, hue)
+        and Easing(target).excess(photo.space, photo.at(i)) returns some(excess) {
+      a_far_pixel_asks_for_nothing(excess, hue)
+    }
+  }
+}
+
+proof fn only_the_marks_beside_a_hue_matter(
+  photo: Photo,
+  i: Size,
+  target: Profile,
+  a: Measurement,
+  b: Measurement,
+) {
+  require i < photo.size()
+  require a.marks[marks_beside(hue_at(photo, i)).0] == b.marks[marks_beside(hue_at(photo, i)).0]
+  require a.marks[marks_beside(hue_at(photo, i)).1] == b.marks[marks_beside(hue_at(photo, i)).1]
+
+  claim if Easing(target).apply(a, photo.space, photo.at(i)) returns with_a
+      and Easing(target).apply(b, photo.space, photo.at(i)) returns with_b {
+    with_a == with_b
+  }
+
+  prove identical(a.reach_at(hue_at(photo, i)), b.reach_at(hue_at(photo, i)))
 }
 
 pub proof fn gradients_begin_and_end_on_their_colours<C: Colour>(

@@ -80,15 +80,33 @@ pub spec fn Photo.is_measured_by(self, target: Profile, measurement: Measurement
     })
 }
 
+// The mark holds the most that any of the first `count` pixels asks for there, or 0.
+internal spec fn Photo.sets_mark(self, target: Profile, count: Int, mark: Int, held: F64) -> Bool {
+  easing = Easing(target)
+  0 <= count <= @size()
+    and (every i in 0..count {
+      if easing.excess(@space, @at(i)) returns some(excess) { excess.asked_at(mark) <= held }
+    })
+    and (held == 0.0 or any i in 0..count {
+      easing.excess(@space, @at(i)) returns some(excess) and excess.asked_at(mark) == held
+    })
+}
+
 // To prepare a photo in tiles, or a film in frames, measure each one, combine the measurements, and
 // give the result to each call of `prepare`.
 pub fn Photo.measure(self, target: Profile) -> Measurement fails PixelNotFinite {
   claim if succeeds { @is_measured_by(target, result) }
+  claim if succeeds {
+    every mark, held in result.marks { @sets_mark(target, @size(), mark, held) }
+  }
+
   claim if fails PixelNotFinite { position } { @is_first_bad(target, position) }
 
   easing = Easing(target)
   var measurement = Measurement.empty(target.basis)
   for position in 0..@size() {
+    invariant every mark, held in measurement.marks { @sets_mark(target, position, mark, held) }
+
     found = easing.excess(@space, @at(position)) catch _ { fail PixelNotFinite { position } }
     if found is some(excess) { measurement.add(excess) }
   }
