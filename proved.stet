@@ -135,7 +135,6 @@ pub proof fn two_tiles_measure_as_the_whole(
   (one, two) = (Photo.from_space(source, first), Photo.from_space(source, second))
   joined = Photo.from_space(source, whole)
   prove every i in 0..first.size { identical(one.at(i), joined.at(i)) }
-  prove every i in 0..second.size { identical(two.at(i), joined.at(first.size + i)) }
   prove every i in first.size..whole.size { identical(two.at(i - first.size), joined.at(i)) }
   if one.measure(target) returns a
       and two.measure(target) returns b
