@@ -1,11 +1,12 @@
 // Prepares every 8-bit pixel of each wide space for sRGB, and prints README.md's worst figures. It
 // fails if Display P3 or Adobe RGB breaks a rule. Run it by `stet build slow/survey.stet -o
-// tmp/survey && tmp/survey`, which takes about eight minutes.
+// tmp/survey && tmp/survey`, which takes about a quarter of an hour on four cores.
 
 import colourspace {
   AdobeRgb, Colour, DisplayP3, Measurement, Oklab, Oklch, Photo, ProPhoto, Rec2020, Rgb, RgbSpace,
   Srgb,
 }
+import parallel
 
 data Worst {
   lightness: F64 = 0.0,
@@ -33,8 +34,13 @@ fn survey<S: RgbSpace>(name: Str) -> Bool {
   Console.print("{name}: reach {whole.reach.to_fixed(3)}, {flat} steps of chroma lose their order")
 
   var keeps_rules = flat == 0
-  for (label, measurement) in [("its own", whole), ("an empty photo's", unmeasured)] {
-    worst = worst_of<S>(measurement)
+  uneven = List.filled_by(12, turn => five_far_hues(6.0 * F64(turn)))
+  worsts = parallel.map([whole, unmeasured] + uneven, measurement => worst_of<S>(measurement))
+  for (label, worst) in [
+    ("its own", worsts[0]),
+    ("an empty photo's", worsts[1]),
+    ("an uneven", worst_among(worsts[2..])),
+  ] {
     Console.print("  with {label} measurement: {worst}")
     keeps_rules = keeps_rules
       and worst.lightness <= 0.005
@@ -45,6 +51,27 @@ fn survey<S: RgbSpace>(name: Str) -> Bool {
   }
 
   keeps_rules
+}
+
+// A measurement that changes with hue as fast as any can, since its pixels are so far outside.
+fn five_far_hues(first: F64) -> Measurement {
+  colours = List.filled_by(5, i => Oklch(0.6, 1e9, first + 72.0 * F64(i)))
+  Photo(colours).measure(Srgb.profile)
+}
+
+fn worst_among(worsts: [Worst]) -> Worst {
+  var worst = Worst {}
+  for other in worsts {
+    worst = Worst {
+      lightness: max(worst.lightness, other.lightness),
+      hue: max(worst.hue, other.hue),
+      chroma_gain: max(worst.chroma_gain, other.chroma_gain),
+      muted_move: max(worst.muted_move, other.muted_move),
+      step: max(worst.step, other.step),
+    }
+  }
+
+  worst
 }
 
 // The pixels that have one level of red.
