@@ -66,14 +66,17 @@ was inside, and 0.8 µs if it wasn't.
 ## Preparing a photo
 Mapping a photo's pixels one at a time makes a strong colour flat, and can put an edge in a smooth
 one. Preparing the photo eases its strongest colours inward, to make room for those outside.
+Colours give way only near the hues that need the room, so a green leaf doesn't change a red coat.
 
 ```stet
 import local/colourspace { DisplayP3, Photo, RgbSpace, Srgb }
 
 fn main() {
-  pixels: List<[u8; 3]> = [[255, 0, 0], [240, 30, 20], [194, 150, 130], [128, 128, 128]]
+  pixels: List<[u8; 3]> = [[255, 0, 0], [240, 30, 20], [0, 255, 0], [194, 150, 130]]
+
+  // The two reds come out the same with the green as without it, and the skin is only converted.
   for colour in Photo.from_8_bit(DisplayP3.profile, pixels).prepare<Srgb>() {
-    Console.print(Srgb.to_hex(colour))  // #ff3428, #fa2019, #ca947f, #808080
+    Console.print(Srgb.to_hex(colour))  // #ff3428, #fa2019, #00f74f, #ca947f
   }
 
   // For tiles, or a film's frames, measure them all first. Then the seams don't show.
@@ -91,41 +94,45 @@ fn main() {
 | `Photo.from_8_bit(profile, pixels)`, `from_16_bit` | Borrows pixels. A typed space's profile is `S.profile`. |
 | `photo.prepare<S>()` | Gives an `Rgb<S>` for each pixel, in order. |
 | `photo.prepare_profile(target)`, `prepare_8_bit`, `prepare_16_bit` | The same for a profile, as channels from 0 to 1 or rounded to levels. |
-| `photo.measure(target)`, `measurement.combined(other)` | Measures how far pixels go outside. Each `prepare` call takes a measurement as its last argument, in place of the photo's own. |
+| `photo.measure(target)`, `measurement.combined(other)` | Measures how far pixels go outside, at each hue. Each `prepare` call takes a measurement as its last argument, in place of the photo's own. |
+| `measurement.reach` | The most chroma that any of its pixels has to give up, whatever the hue. |
 
 Lightness, chroma, hue and distance here are Oklab's.
 
 - The answer is always inside the target, and preparing it again, as a new photo, changes nothing.
 - A photo that's wholly inside is only converted, and one that's barely outside barely changes.
+- A pixel makes no difference to a colour whose hue is 45° or more from its own, the short way
+  round. So a colour that's inside is only converted, unless a pixel that's outside is nearer than
+  that. The same goes for the pixels behind a measurement that you pass in.
 - Greys are only converted. So are muted colours, which have at most half the chroma that the target
   can show at their lightness and hue.
 - A colour as light as white or as dark as black becomes that, and makes no other give way.
 - Tiles with their combined measurement come out exactly as the whole photo would. A colour that's
-  further out than those measured lands inside with no edge, but may lose detail.
+  further out than those measured at its hue lands inside with no edge, but may lose detail.
 - NaN, infinity and overflow fail with `PixelNotFinite`, which has the first such pixel's position.
   A measurement for another target fails with `DifferentTargets`.
 
 From Display P3 or Adobe RGB to sRGB, more chroma comes out as more at the same lightness and hue,
 and no colour gains chroma. slow/survey.stet found that for Rec. 2020 and ProPhoto too, and that no
 muted pixel moved. These are its worst figures over every 8-bit pixel going to sRGB, before
-rounding. The first of each pair is for a photo of them all, and the second is for the same pixels
-given an empty photo's measurement.
+rounding. The first of each pair is for a photo of them all. The second is the worst for the same
+pixels given an empty photo's measurement, or one of twelve that change sharply with hue.
 
 | From | Lightness moves | Hue bends, where chroma above 0.02 is left | Pixels one level apart get further apart by |
 |-|-|-|-|
 | Promised for the next two | 0.005 | 4° | 0.02 |
-| Display P3 | 0.0011, 0.0031 | 0.6°, 1.7° | 0.011, 0.015 |
-| Adobe RGB | 0.0007, 0.0031 | 0.4°, 1.7° | 0.011, 0.014 |
-| Rec. 2020 | 0.0012, 0.0031 | 0.7°, 1.7° | 0.025, 0.045 |
-| ProPhoto | 0.0004, 0.0031 | 0.2°, 1.7° | 0.030, 0.054 |
+| Display P3 | 0.0022, 0.0031 | 1.2°, 1.7° | 0.011, 0.015 |
+| Adobe RGB | 0.0021, 0.0031 | 1.1°, 1.7° | 0.010, 0.014 |
+| Rec. 2020 | 0.0017, 0.0031 | 1.0°, 1.7° | 0.026, 0.045 |
+| ProPhoto | 0.0020, 0.0031 | 1.1°, 1.7° | 0.033, 0.054 |
 
 In sRGB, lightness and hue only move near blue, apart from what becomes white or black. A target of
 your own with imaginary primaries can hold an imaginary colour that's as dark as black or as light
 as white, as ACES2065-1 holds its blue. That colour is only converted, while its neighbour just
 outside becomes black or white, so there can be an edge between the two. No built-in target has one.
 
-In bench/photo.stet, 12 million 8-bit Display P3 pixels took about 9 seconds on one core if they
-were mostly muted, and 17 if they were random colours. That includes measuring them.
+In bench/photo.stet, 12 million 8-bit Display P3 pixels took about 10 seconds on one core if they
+were mostly muted, and 22 if they were random colours. That includes measuring them.
 
 ## Gradients
 A gradient takes and gives colours of one type, and mixes them in the space that you choose.
@@ -193,10 +200,10 @@ space stops the build, or fails if it's made at run time.
 
 ## What's proved
 The proofs about mapping, photos and stops take a conversion's answer as given. That it's the right
-answer is only tested. Those about `fit_profile`, mapping twice, photos and a gradient's ends are
-for any colour type and profile, including yours. The rest of those about `fit`, `is_inside`, stops
-and 8-bit pixels are made for the sRGB and Display P3 types that this package's programs use, though
-every type runs the same code.
+answer is only tested, and so is that a hue comes out from 0 to 360. Those about `fit_profile`,
+mapping twice, photos and a gradient's ends are for any colour type and profile, including yours.
+The rest of those about `fit`, `is_inside`, stops and 8-bit pixels are made for the sRGB and Display
+P3 types that this package's programs use, though every type runs the same code.
 
 - **Mapping,** by `fit` or `fit_profile`:
   - Every channel of the answer is from 0 to 1. A colour that converts to such channels gets exactly
@@ -211,6 +218,11 @@ every type runs the same code.
   - A pixel that's inside is only converted if the measurement's `reach` is 0, as it is when all the
     pixels are inside. So is one that would still be inside with twice its chroma, whatever the
     measurement.
+  - Adding or removing pixels changes nothing for a colour that's 45° or more from each of them in
+    hue. Nor does combining their measurement with the one that you pass in. A colour that's inside
+    is only converted if every measured pixel that's outside is that far from it.
+  - A measurement makes at least as much room at each pixel's hue as that pixel was found to need,
+    and still does once it's combined. That this keeps its detail is only tested.
   - A pixel that's outside, and as light as white or as dark as black, becomes that, and adds
     nothing to the measurement.
   - With one measurement, equal pixels get equal answers in any position or tile. Two tiles'
@@ -233,7 +245,7 @@ every type runs the same code.
 | Each type means its own space, and neither converting nor `adapted` clips | Against published values, and against a plain model of the standards in tests/model.tests, with colours far outside every gamut |
 | The tolerances, and that white and grey stay so | In the built-in spaces, and in random profiles, some at the limits of what's accepted |
 | The search in `fit` keeps hue, lightness and the most chroma | Against a plain scan of chromas. The proof that its answer is inside rests on a final limit to 0 to 1, so only this shows that the limit trims no more than rounding errors |
-| A photo's detail, lightness, hue and smoothness, that every muted colour is left alone, and that barely outside barely changes | On generated photos, some in random profiles, and on every 8-bit pixel by slow/survey.stet, which is run by hand. As with `fit`, the proof that a photo is inside rests on a final limit to 0 to 1, so only these show how little that changes |
+| A photo's detail, lightness, hue and smoothness, that a colour gives way no more than the pixels near it need, that every muted colour is left alone, and that barely outside barely changes | On generated photos, some in random profiles, and on every 8-bit pixel by slow/survey.stet, which is run by hand. As with `fit`, the proof that a photo is inside rests on a final limit to 0 to 1, so only these show how little that changes |
 | Reading and rounding a photo's levels | Against the calls for one pixel |
 | The colours between a gradient's ends | Against a plain model, for every hue path and kind of space. `even_samples` is tested by measuring its steps, and samples on hard edges in random units |
 | Which whites, primaries and curves are accepted, and what counts as a grey or as equal hues | From just inside and just outside each limit |

@@ -115,7 +115,8 @@ pub fn Photo.measure(self, target: Profile) -> Measurement fails PixelNotFinite 
 }
 
 // The photo's colours, in order, inside the gamut of S. With no measurement, it takes its own. A
-// colour that's further out than those measured still lands inside, but may lose its detail.
+// colour gives way only to measured pixels that are less than 45 degrees from its hue. One that's
+// further out than those measured at its hue still lands inside, but may lose its detail.
 pub fn Photo.prepare<S: RgbSpace>(self, measurement: Measurement? = none) -> List<Rgb<S>>
     fails PixelNotFinite | DifferentTargets {
   @prepared(S.profile, measurement, channels => Rgb<S>.from_coordinates(channels))
