@@ -1,6 +1,6 @@
 // Prepares every 8-bit pixel of each wide space for sRGB, and prints README.md's worst figures. It
 // fails if Display P3 or Adobe RGB breaks a rule. Run it by `stet build slow/survey.stet -o
-// tmp/survey && tmp/survey`, which takes about a quarter of an hour on four cores.
+// tmp/survey && tmp/survey`, which takes about twenty minutes on four cores.
 
 import colourspace {
   AdobeRgb, Colour, DisplayP3, Measurement, Oklab, Oklch, Photo, ProPhoto, Rec2020, Rgb, RgbSpace,
