@@ -200,10 +200,11 @@ space stops the build, or fails if it's made at run time.
 
 ## What's proved
 The proofs about mapping, photos and stops take a conversion's answer as given. That it's the right
-answer is only tested, and so is that a hue comes out from 0 to 360. Those about `fit_profile`,
-mapping twice, photos and a gradient's ends are for any colour type and profile, including yours.
-The rest of those about `fit`, `is_inside`, stops and 8-bit pixels are made for the sRGB and Display
-P3 types that this package's programs use, though every type runs the same code.
+answer is only tested, and so is that a hue comes out from 0 to 360.
+
+The rules for `fit_profile`, mapping twice, photos and a gradient's ends are proved for any colour
+type and profile, including yours. The others for `fit`, `is_inside`, stops and 8-bit pixels are
+proved for some sRGB and Display P3 types, though every type runs the same code.
 
 - **Mapping,** by `fit` or `fit_profile`:
   - Every channel of the answer is from 0 to 1. A colour that converts to such channels gets exactly
@@ -212,27 +213,30 @@ P3 types that this package's programs use, though every type runs the same code.
     only has its stray channels set to 0 or 1.
   - Any other colour becomes white if its lightness is white's or more, and black if it's 0 or less.
     Mapping it fails exactly when it isn't finite in the perceptual space.
-- **Photos,** before rounding to levels:
+- **Photos,** by `prepare_profile`. The first rule is proved for `prepare` too. Otherwise, that the
+  other `prepare` calls agree with it is only tested.
   - There's an answer for each pixel, and its channels are from 0 to 1, whatever the measurement.
-    Preparing those answers again gives exactly the same ones.
-  - A pixel that's inside is only converted if the measurement's `reach` is 0, as it is when all the
-    pixels are inside. So is one that would still be inside with twice its chroma, whatever the
-    measurement.
+    Preparing those answers again, with no measurement passed in, changes nothing. Passing the old
+    one again can dull them further.
+  - A pixel that's inside stays the same colour in each of these cases:
+    - The measurement's `reach` is 0, as it is when all the measured pixels are inside.
+    - Every measured pixel that's outside is 45° or more from it in hue.
+    - It would still be inside with twice its chroma.
   - Adding or removing pixels changes nothing for a colour that's 45° or more from each of them in
-    hue. Nor does combining their measurement with the one that you pass in. A colour that's inside
-    is only converted if every measured pixel that's outside is that far from it.
-  - A measurement makes at least as much room at each pixel's hue as that pixel was found to need,
-    and still does once it's combined. That this keeps its detail is only tested.
+    hue. Nor does combining their measurement with the one that you pass in.
+  - A measurement, alone or combined, records at each pixel's hue at least the chroma that the pixel
+    has to give up. Finding that amount, and easing colours to make room for it, are only tested. So
+    detail, smoothness, hue and lightness aren't proved.
   - A pixel that's outside, and as light as white or as dark as black, becomes that, and adds
     nothing to the measurement.
   - With one measurement, equal pixels get equal answers in any position or tile. Two tiles'
     measurements combine, either way round, to that of the two together.
-  - It fails only for another target's measurement or a pixel that `fit` would fail on, and always
-    for those. The position is the first such pixel's.
+  - Preparing fails exactly when the measurement is another target's, or `fit` would fail on a
+    pixel. The position in the failure is the first such pixel's.
 - **Gradients:** `at`, `samples` and `even_samples` give exactly the end colours at the ends.
   `with_stops` accepts exactly those lists that have two stops or more, in order over a finite
-  length above zero, whose colours are finite in the mixing space. `Gradient.new` spaces its colours
-  evenly.
+  length above zero, whose colours are finite in the mixing space. `Gradient.new` puts its colours
+  at evenly spaced positions.
 - **Light:** `plus` and `scaled` add and multiply each channel, and never clip it.
 - **Pixels:** `to_8_bit` and `to_16_bit` accept all channels from 0 to 1, round to the nearest
   level, and refuse any channel that's outside by more than about half a level. Every pixel that's
