@@ -1,4 +1,4 @@
-import colourspace { Colour, Illuminant, Primaries, Profile, RgbSpace, Transfer, White }
+import colourspace { Colour, Illuminant, Primaries, Profile, Rgb, RgbSpace, Srgb, Transfer, White }
 import random
 
 // A white of the user's own: CIE illuminant A, a tungsten lamp.
@@ -16,6 +16,8 @@ Aces is RgbSpace {
     Transfer.new(1.0),
   )
 }
+
+pub fn srgb(hex: Str) -> Rgb<Srgb> { Srgb.from_hex(hex) else panic("the hex is valid") }
 
 // The largest difference between a colour's coordinates and the expected ones. It's NaN if any is.
 pub fn error(colour: any Colour, expected: [F64; 3]) -> F64 {
