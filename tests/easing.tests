@@ -1,23 +1,11 @@
 // The rules of preparing a photo, on generated photos. They know nothing of the rim or the knee.
 
 import colourspace {
-  AdobeRgb, Colour, DisplayP3, Measurement, Oklab, Oklch, Photo, ProPhoto, Profile, Rec2020, Rgb,
-  RgbSpace, Space, Srgb,
+  AdobeRgb, Colour, DisplayP3, Measurement, Oklab, Oklch, Photo, ProPhoto, Profile, Rgb, RgbSpace,
+  Space, Srgb,
 }
 import random
-import ./helpers { Aces, any_profile, any_triple, between, hue_gap }
-
-const built_in = [
-  Srgb.profile,
-  DisplayP3.profile,
-  AdobeRgb.profile,
-  Rec2020.profile,
-  ProPhoto.profile,
-]
-
-fn any_target(edit rng: random.Rng) -> Profile {
-  if rng.below(3) == 0 { any_profile(edit rng) } else { built_in[rng.below(built_in.size)] }
-}
+import ./helpers { Aces, any_channel, any_target, any_triple, between, built_in, hue_gap }
 
 fn in_oklch(profile: Profile, channels: [F64; 3]) -> Oklch {
   Oklch.from_space(Space.rgb(profile), channels)
@@ -233,8 +221,6 @@ test "a pixel makes no difference 45 degrees away, in the photo or behind a meas
     }
   }
 }
-
-fn any_channel(edit rng: random.Rng) -> F64 { [0.0, rng.float(), 1.0][rng.below(3)] }
 
 test "a colour that's inside is only converted, unless one that's outside is within 45 degrees" (
   seed: Int,

@@ -1,4 +1,7 @@
-import colourspace { Colour, Illuminant, Primaries, Profile, Rgb, RgbSpace, Srgb, Transfer, White }
+import colourspace {
+  AdobeRgb, Colour, DisplayP3, Illuminant, Primaries, ProPhoto, Profile, Rec2020, Rgb, RgbSpace,
+  Srgb, Transfer, White,
+}
 import random
 
 // A white of the user's own: CIE illuminant A, a tungsten lamp.
@@ -65,3 +68,18 @@ pub fn any_extreme_profile(edit rng: random.Rng) -> Profile {
     return Profile.new(profile.primaries, profile.white, transfer)
   }
 }
+
+pub const built_in = [
+  Srgb.profile,
+  DisplayP3.profile,
+  AdobeRgb.profile,
+  Rec2020.profile,
+  ProPhoto.profile,
+]
+
+pub fn any_target(edit rng: random.Rng) -> Profile {
+  if rng.below(3) == 0 { any_profile(edit rng) } else { built_in[rng.below(built_in.size)] }
+}
+
+// Most colours made of these are on a gamut's faces, edges or corners.
+pub fn any_channel(edit rng: random.Rng) -> F64 { [0.0, rng.float(), 1.0][rng.below(3)] }

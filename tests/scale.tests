@@ -1,10 +1,15 @@
 // README.md's recipe for a chart's scale.
 
-import colourspace { Colour, Gradient, Oklab, Rgb, Srgb }
-import ./helpers { srgb }
+import colourspace { Colour, Gradient, HuePath, Oklab, Oklch, Profile, Rgb, Space, Srgb }
+import random
+import ./helpers { any_channel, any_target, between, built_in, hue_gap, srgb }
 
 // The recipe's second half, which brings a gradient's samples into the target.
 fn shown<C: Colour>(samples: [C]) -> List<Rgb<Srgb>> { samples.map(sample => sample.fit<Srgb>()) }
+
+fn shown_in<C: Colour>(target: Profile, samples: [C]) -> List<[F64; 3]> {
+  samples.map(sample => sample.fit_profile(target))
+}
 
 test "a scale to or from pure blue has no edge" {
   (from, to, longest) = each(
@@ -22,4 +27,74 @@ test "a scale to or from pure blue has no edge" {
 test "mapping one sample as a colour still holds its hue exactly" {
   samples = Gradient.new([srgb("#0000ff"), srgb("#ffffff")], Oklab.space).even_samples(256)
   expect Srgb.to_hex(samples[1].fit<Srgb>()) == "#0031e7"
+}
+
+// Half of these are strong blues, since that's where gamuts are dented in Oklab.
+fn any_end(edit rng: random.Rng) -> [F64; 3] {
+  [red, green, blue] = [any_channel(edit rng), any_channel(edit rng), any_channel(edit rng)]
+  if rng.below(2) == 0 {
+    [red, green, blue]
+  } else {
+    [red / 5.0, green / 5.0, between(edit rng, 0.5, 1.0)]
+  }
+}
+
+fn check_steps(from: Rgb<Srgb>, to: Rgb<Srgb>) {
+  samples = Gradient.new([from, to], Oklab.space).even_samples(256)
+  scale = shown(samples)
+  for i in 1..256 {
+    expect scale[i].distance(scale[i - 1]) <= samples[i].distance(samples[i - 1]) + 0.01
+  }
+}
+
+test "between two sRGB colours through Oklab, no step gets longer by more than 0.01" (seed: Int) {
+  var rng = random.new(seed)
+  check_steps(Rgb.from_coordinates(any_end(edit rng)), Rgb.from_coordinates(any_end(edit rng)))
+}
+
+// A search for the worst pair of colours ends among these, which cross the dent at full speed.
+test "nor does one from any deep blue to green" {
+  blue = Rgb<Srgb>.from_8_bit([u8(each(28..35)), 0, u8(170 + 5 * each(0..7))])
+  check_steps(blue, srgb("#00ff00"))
+}
+
+test "a sample that's inside is only converted, and the others bend no more than a photo's" (
+  seed: Int,
+  path: HuePath,
+) {
+  var rng = random.new(seed)
+  source = Space.rgb(built_in[rng.below(built_in.size)])
+  ends = List.filled_by(2, _ => Oklch.from_space(source, any_end(edit rng)))
+  samples = Gradient.new(ends, each(Oklab.space, Oklch.space), path).samples(64)
+  for i, colour in shown(samples) {
+    (before, after) = (samples[i], colour.to<Oklch>())
+    expect colour.coordinates().all(channel => 0.0 <= channel <= 1.0)
+    if before.is_inside<Srgb>() { expect colour == before.fit<Srgb>() }
+    expect after.lightness.is_near(before.lightness.clamp(0.0, 1.0), 0.005)
+    expect after.chroma <= before.chroma + 1e-12
+    expect after.chroma <= 0.02 or hue_gap(after.hue, before.hue) <= 4.0
+  }
+}
+
+// This follows the longest step, ever closer. An edge would never get shorter.
+test "a scale has no edge in any target" (seed: Int) {
+  var rng = random.new(seed)
+  target = any_target(edit rng)
+  var ends = List.filled_by(2, _ => Oklab.from_space(Space.rgb(target), any_end(edit rng)))
+
+  // As README.md says, there can be one beside an imaginary colour that's beyond black or white.
+  if not built_in.has(target) {
+    for edit end in ends { end.lightness = end.lightness.clamp(0.05, 0.95) }
+  }
+
+  var longest = 0.0
+  for _ in 0..7 {
+    samples = Gradient.new(ends, Oklab.space).samples(33)
+    light = shown_in(target, samples).map(channels => channels.map(c => target.transfer.decode(c)))
+    steps = List.filled_by(32, i => [0, 1, 2].sum(c => (light[i + 1][c] - light[i][c]).abs()))
+    at = steps.find_max_by(step => step) else panic("there are steps")
+    (ends, longest) = (copy samples[at..at + 2], steps[at])
+  }
+
+  expect longest < 1e-6
 }
