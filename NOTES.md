@@ -20,6 +20,8 @@ None.
 11. Adding a pixel to my photo never changes the answer for a colour that's 45 degrees or more from
     it in hue.
 12. Strong colours that are outside keep their detail.
+13. My chart's scale is inside the target, has no edge between two sRGB colours through Oklab, and
+    keeps every sample that's already inside.
 
 ## Other rules
 - A gamma must be from 1 to 10, and an offset from 0 to 1. An offset above 0 needs a toe, whose
@@ -33,7 +35,8 @@ None.
 - A colour whose chroma is within 1e-12 of its lightness, as a fraction, converts as a grey. In
   HSL and HSV, that's only so if it moves X, Y and Z by at most 1e-11 of the grey's light, which
   narrows it for a steep curve or odd primaries of your own.
-- Only preparing a photo may bend hue, or move a colour that's inside.
+- Mapping one colour means `fit` or `fit_profile`. Only preparing a photo and fitting a scale
+  smoothly may bend hue, and only the first may move a colour that's inside.
 - A photo is measured hue by hue. At its own hue, a pixel that's outside asks for as much room as
   the chroma that it has to give up. Colours within that much of the gamut's edge are eased inward,
   unless they're muted.

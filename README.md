@@ -17,7 +17,7 @@ fn main() {
   // A perceptually even scale for a chart.
   ends = [Rgb<Srgb>.from_8_bit([8, 48, 107]), Rgb<Srgb>.from_8_bit([247, 251, 255])]
   for colour in Gradient.new(ends, Oklab.space).even_samples(5) {
-    Console.print(Srgb.to_hex(colour.fit<Srgb>()))  // from #08306b to #f7fbff
+    Console.print(Srgb.to_hex(colour.fit_smoothly<Srgb>()))  // from #08306b to #f7fbff
   }
 }
 ```
@@ -41,6 +41,7 @@ own. There's no alpha.
 | `colour.to<T>()` | Converts, adapting by the Bradford method if the white points differ. It never clips. |
 | `colour.is_inside<S>()` | Says whether S can show the colour, give or take 1e-12 of its largest linear channel. |
 | `colour.fit<S>()` | Maps the colour into S's gamut, as an `Rgb<S>`. |
+| `colour.fit_smoothly<S>()` | Brings a gradient's sample into S's gamut, with no edge between it and its neighbours. |
 | `colour.distance(other)` | Measures their difference in Oklab. |
 | `colour.adapted(from, to)` | Changes the white balance, as in `adapted(White.new(0.4476, 0.4074), D65.white)`. |
 | `linear.plus(other)`, `linear.scaled(k)` | Adds and scales light. Only `LinearRgb` has these. |
@@ -58,7 +59,7 @@ Holding hue exactly has a price where a gamut is dented. In Oklab that's at sRGB
 a colour that's just outside can lose about 15% of its chroma, which may show as an edge in a smooth
 wide-gamut blue. Even #0000ff, once it's rounded to 16-bit ProPhoto, maps back to #0031e5. CIELAB
 has its dent at bright yellow instead, where Display P3's yellow loses 80% and becomes #fff9c6. So
-for a picture, prepare the whole photo instead.
+for a picture, prepare the whole photo instead, and for a gradient, use `fit_smoothly`.
 
 In bench/main.stet, mapping an 8-bit Display P3 pixel to sRGB took about 0.25 µs on one core if it
 was inside, and 0.8 µs if it wasn't.
@@ -148,8 +149,17 @@ A gradient takes and gives colours of one type, and mixes them in the space that
 For 256 samples between two sRGB colours, the steps of `even_samples` are equal to within 1%, except
 that one is shorter where it cuts a corner of the path.
 
-A path may leave the gamut between two colours that are inside, so `fit` the samples before you show
-them. Those that it moves are no longer quite evenly spaced.
+A path may leave the gamut between two colours that are inside, so call `fit_smoothly<S>()` on each
+sample before you show it. `fit` could put an edge in the scale, as it does from blue to white.
+
+- Every colour lands inside. A sample that's already inside is only converted.
+- The others give up chroma, so they're no longer quite evenly spaced, and they may bend as a
+  photo's pixels do. In sRGB that's at most 0.005 in lightness and 4° in hue, apart from what becomes
+  white or black.
+- Between two sRGB colours through Oklab, bringing 256 even samples into sRGB lengthens no step by
+  more than 0.01. A search found the same between the colours of Display P3, Adobe RGB and Rec. 2020,
+  each in its own gamut. From ProPhoto's imaginary blues, a scale in ProPhoto has no break, but can
+  be so steep that a step gets longer by about 0.4.
 
 ## Your own spaces
 ```stet
@@ -177,7 +187,7 @@ fn main() {
 }
 ```
 
-`to_space` and `fit_profile` go the other way. A curve with a straight toe is written as
+`to_space`, `fit_profile` and `fit_profile_smoothly` go the other way. A curve with a straight toe is written as
 `Transfer.new(2.4, offset: 0.055, threshold: 0.04045)`, where the threshold is an encoded value, and
 the toe's slope follows from those. Curves such as PQ and HLG don't have this form. A white point is
 declared as `Lamp is Illuminant { white = White.new(x, y) }`. A definition that makes no usable

@@ -10,6 +10,7 @@ part types/photo
 part types/pixels
 part types/rgb
 part types/run_time
+part types/scale
 part types/xyz
 
 import ./blend { Blend }

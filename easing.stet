@@ -17,6 +17,13 @@ internal type Easing { internal readonly target: Profile, rim: Rim }
 
 internal fn Easing.new(target: Profile) -> Easing { Easing { target, rim: Rim.of(target) } }
 
+// A scale's sample is like a pixel in a photo that makes no room, so only one that's outside moves.
+internal fn fit_smoothly(target: Profile, from: Space, coordinates: Triple) -> Triple
+    fails NotFinite {
+  easing = Easing { target, rim: Rim.for_scale(target) }
+  easing.apply(Measurement.empty(target.basis), from, coordinates)
+}
+
 // Whether `fit` would have to map the colour, and not just convert it.
 internal spec fn is_outside(target: Profile, from: Space, coordinates: Triple) -> Bool {
   not is_in_cube(convert(from, Space.rgb(target), coordinates))

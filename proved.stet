@@ -51,6 +51,29 @@ pub proof fn srgb_mapping_lands_inside_and_stays(colour: Rgb<DisplayP3>, holding
   }
 }
 
+// Any colour may be a scale's sample.
+pub proof fn a_scale_is_inside_and_keeps_what_is<C: Colour>(sample: C, target: Profile) {
+  claim if sample.fit_profile_smoothly(target) returns shown { is_in_cube(shown) }
+  claim (sample.fit_profile_smoothly(target) returns _) == (sample.fit_profile(target) returns _)
+  claim if not is_outside(target, C.space, sample.coordinates()) {
+    sample.fit_profile_smoothly(target) returns shown
+      and is_trimmed(shown, sample.to_space(Space.rgb(target)))
+  }
+}
+
+// The same for typed colours. The second claim doesn't go by what a conversion says.
+pub proof fn a_typed_scale_is_inside_and_keeps_what_is<C: Colour, S: RgbSpace>(
+  sample: C,
+  end: Rgb<S>,
+) {
+  claim if sample.fit_smoothly<S>() returns shown { shown.is_within(0.0, 1.0) }
+  claim if end.is_within(0.0, 1.0) { end.fit_smoothly<S>() returns shown and shown == end }
+  claim if sample.is_inside<S>() {
+    sample.fit_smoothly<S>() returns shown
+      and is_trimmed(shown.coordinates(), sample.to<Rgb<S>>().coordinates())
+  }
+}
+
 // Whatever the measurement, even that of a photo which doesn't go as far.
 pub proof fn a_prepared_photo_is_inside(photo: Photo, target: Profile, measurement: Measurement?) {
   claim if photo.prepare_profile(target, measurement) returns prepared {

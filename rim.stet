@@ -1,4 +1,4 @@
-// A gamut's rim: the chroma that a photo may keep at each Oklab lightness and hue.
+// A gamut's rim: the chroma that a photo or a scale may keep at each Oklab lightness and hue.
 //
 // The most chroma that fits would do, if it didn't jump. But near sRGB's blue a ray of one
 // lightness and hue runs almost along the gamut's surface, so a tiny change of hue moves its last
@@ -22,7 +22,12 @@ import ./profile { Profile }
 // the 0.005 that's allowed, and 2.5 makes steps of nearly the 0.02 that's allowed.
 const cost_below_zero = 1.5
 
-// The same for a channel above 1. Trimming that could add chroma, so this is high enough that
+// A scale's steps have half that allowance, so for a scale the cost falls toward blue, by this
+// much. At 0.2, a step from deep blue to green still gets longer by over 0.01. Lowering the cost at
+// every hue would put an edge at Display P3's yellow.
+const scale_discount = 0.4
+
+// The cost for a channel above 1. Trimming that could add chroma, so this is high enough that
 // straying never pays in sRGB.
 const cost_above_one = 5.0
 
@@ -31,7 +36,12 @@ const cost_above_one = 5.0
 const near_white = 0.01
 
 // No colour of the gamut has one of Oklab's three responses below `lowest` or above `highest`.
-internal type Rim { to_channels: Matrix, lowest: Triple, highest: Triple }
+internal type Rim {
+  to_channels: Matrix,
+  lowest: Triple,
+  highest: Triple,
+  discount_at_blue: F64 = 0.0,
+}
 
 internal fn Rim.of(profile: Profile) -> Rim {
   cones = Perceptual.oklab.basis()
@@ -41,6 +51,10 @@ internal fn Rim.of(profile: Profile) -> Rim {
     lowest: map_three(to_signals.rows, row => row.sum(weight => min(weight, 0.0)).cbrt()),
     highest: map_three(to_signals.rows, row => row.sum(weight => max(weight, 0.0)).cbrt()),
   }
+}
+
+internal fn Rim.for_scale(profile: Profile) -> Rim {
+  Rim { ..Rim.of(profile), discount_at_blue: scale_discount }
 }
 
 // The lightness is between 0 and 1, and `a` and `b` are those of the hue at a chroma of 1.
@@ -61,10 +75,12 @@ internal fn Rim.chroma_at(self, lightness: F64, a: F64, b: F64) -> F64 {
   }
 
   ends.sort_by(end => end)
+  cost_below = cost_below_zero - @discount_at_blue * max(-b, 0.0)
   var best = 0.0
   for i in 1..ends.size {
     (low, high) = (ends[i - 1], ends[i])
-    best = best.max_ignoring_nan(worth(channels, lightness, (low + high) / 2.0).peak(low, high))
+    peak = worth(channels, lightness, cost_below, (low + high) / 2.0).peak(low, high)
+    best = best.max_ignoring_nan(peak)
   }
 
   best
@@ -83,12 +99,12 @@ fn Rim.farthest(self, lightness: F64, steps: Triple) -> F64 {
 }
 
 // The worth of each chroma at which the same channels are out of range as at `around`.
-fn worth(channels: [Cubic; 3], lightness: F64, around: F64) -> Cubic {
+fn worth(channels: [Cubic; 3], lightness: F64, cost_below: F64, around: F64) -> Cubic {
   cost_above = cost_above_one * max(1.0, near_white / (1.0 - lightness))
   var cost = Cubic { constant: 0.0 }
   for channel in channels {
     light = channel.at(around)
-    if light < 0.0 { cost -= channel * cost_below_zero }
+    if light < 0.0 { cost -= channel * cost_below }
     if light > 1.0 { cost += (channel - Cubic { constant: 1.0 }) * cost_above }
   }
 

@@ -26,7 +26,7 @@ fn print_chart_scale() {
   gradient = Gradient.new([navy, yellow], Oklch.space, hue: :decreasing)
 
   // The path between two colours may leave the gamut, so each sample is mapped back into it.
-  scale = gradient.even_samples(7).map(colour => Srgb.to_hex(colour.fit<Srgb>()))
+  scale = gradient.even_samples(7).map(colour => Srgb.to_hex(colour.fit_smoothly<Srgb>()))
   Console.print("Chart scale: {scale.join(" ")}")
 }
 

@@ -5,10 +5,12 @@ import random
 import ./helpers { any_channel, any_target, between, built_in, hue_gap, srgb }
 
 // The recipe's second half, which brings a gradient's samples into the target.
-fn shown<C: Colour>(samples: [C]) -> List<Rgb<Srgb>> { samples.map(sample => sample.fit<Srgb>()) }
+fn shown<C: Colour>(samples: [C]) -> List<Rgb<Srgb>> {
+  samples.map(sample => sample.fit_smoothly<Srgb>())
+}
 
 fn shown_in<C: Colour>(target: Profile, samples: [C]) -> List<[F64; 3]> {
-  samples.map(sample => sample.fit_profile(target))
+  samples.map(sample => sample.fit_profile_smoothly(target))
 }
 
 test "a scale to or from pure blue has no edge" {
