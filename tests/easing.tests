@@ -5,14 +5,8 @@ import colourspace {
   Space, Srgb,
 }
 import random
-import ./helpers { Aces, any_channel, any_target, any_triple, between, built_in, hue_gap }
-
-fn in_oklch(profile: Profile, channels: [F64; 3]) -> Oklch {
-  Oklch.from_space(Space.rgb(profile), channels)
-}
-
-fn most_chroma(profile: Profile, lightness: F64, hue: F64) -> F64 {
-  in_oklch(profile, Oklch(lightness, 100, hue).fit_profile(profile)).chroma
+import ./helpers {
+  Aces, any_channel, any_target, any_triple, between, built_in, hue_gap, in_oklch, most_chroma,
 }
 
 // The measurement of some other photo, which is anything from inside to far outside, at one hue, a

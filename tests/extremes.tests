@@ -1,7 +1,8 @@
 // A pixel that comes out nearly black or white barely changes the rest of a photo.
 
-import colourspace { Colour, LinearRgb, Oklch, Photo, ProPhoto, RgbSpace, Srgb }
-import ./helpers { srgb }
+import colourspace { Colour, LinearRgb, Oklch, Photo, ProPhoto, Profile, RgbSpace, Srgb }
+import random
+import ./helpers { any_target, between, in_oklch, most_chroma, srgb }
 
 test "noise in the shadows doesn't dull a bright cyan" {
   pixels: List<[u8; 3]> = [[148, 211, 221], [0, 0, 1]]
@@ -21,4 +22,31 @@ test "a highlight that's nearly as light as white doesn't dull a red" {
 
   next_frame = [colours[0], LinearRgb<Srgb>(4.05, 0, 0)]
   expect Photo(next_frame).prepare<Srgb>()[0] == srgb("#ff0000")
+}
+
+// A colour near this hue, from muted to far outside. Most are very dark or very light.
+fn any_colour(edit rng: random.Rng, target: Profile, near: F64) -> Oklch {
+  gap = 10.0.pow(between(edit rng, -5.0, 0.0))
+  lightness = [gap, 1.0 - gap, between(edit rng, 0.01, 0.99)][rng.below(3)]
+  hue = near + [0.0, between(edit rng, -45.0, 45.0)][rng.below(2)]
+  share = [1.0, between(edit rng, 0.4, 5.0), 10.0.pow(between(edit rng, 0.0, 6.0))][rng.below(3)]
+  Oklch(lightness, share * most_chroma(target, lightness, hue), hue)
+}
+
+test "adding a pixel moves no colour further than twice the chroma that it comes out with" (
+  seed: Int,
+) {
+  var rng = random.new(seed)
+  target = any_target(edit rng)
+  for _ in 0..10 {
+    hue = between(edit rng, 0.0, 360.0)
+    colours = List.filled_by(2 + rng.below(3), _ => any_colour(edit rng, target, hue))
+    [alone, without, together] = [colours[..1], colours[1..], colours[..]].map(pixels => {
+      Photo(pixels).prepare_profile(target).map(channels => in_oklch(target, channels))
+    }) else panic("there are three")
+
+    for i, colour in without {
+      expect together[i + 1].distance(colour) <= 2.0 * alone[0].chroma
+    }
+  }
 }

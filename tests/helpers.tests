@@ -1,6 +1,6 @@
 import colourspace {
-  AdobeRgb, Colour, DisplayP3, Illuminant, Primaries, ProPhoto, Profile, Rec2020, Rgb, RgbSpace,
-  Srgb, Transfer, White,
+  AdobeRgb, Colour, DisplayP3, Illuminant, Oklch, Primaries, ProPhoto, Profile, Rec2020, Rgb,
+  RgbSpace, Space, Srgb, Transfer, White,
 }
 import random
 
@@ -83,3 +83,11 @@ pub fn any_target(edit rng: random.Rng) -> Profile {
 
 // Most colours made of these are on a gamut's faces, edges or corners.
 pub fn any_channel(edit rng: random.Rng) -> F64 { [0.0, rng.float(), 1.0][rng.below(3)] }
+
+pub fn in_oklch(profile: Profile, channels: [F64; 3]) -> Oklch {
+  Oklch.from_space(Space.rgb(profile), channels)
+}
+
+pub fn most_chroma(profile: Profile, lightness: F64, hue: F64) -> F64 {
+  in_oklch(profile, Oklch(lightness, 100, hue).fit_profile(profile)).chroma
+}
