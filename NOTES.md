@@ -1,7 +1,11 @@
 # Notes
 
 ## Open questions about the spec
-None.
+1. May an added pixel move a colour by more than twice the pixel's own chroma, in a target with a
+   deep hole in Oklab? I took it that it may. Going to ProPhoto, Oklch (0.97, 0.14, 196.14) moves the
+   imaginary (0.45, 1.02, 196.14) by over four times its chroma, since that colour is eased into the
+   hole and bends out of it. Holding such colours back made edges and lost detail, against rules 9
+   and 12.
 
 ## Rules that must always hold
 1. I can't pass one kind of colour where another is expected, such as gamma-encoded for linear.
@@ -19,9 +23,11 @@ None.
 10. Greys and muted colours, such as skin, are only converted, whatever else is in the photo.
 11. Adding a pixel to my photo never changes the answer for a colour that's 45 degrees or more from
     it in hue.
-12. Strong colours that are outside keep their detail.
+12. Strong colours that are outside keep their detail, up to four times the chroma that the target
+    can show at their lightness and hue.
 13. My chart's scale is inside the target, has no edge between two sRGB colours through Oklab, and
     keeps every sample that's already inside.
+14. A pixel that comes out nearly black or white barely changes the rest of my photo.
 
 ## Other rules
 - A gamma must be from 1 to 10, and an offset from 0 to 1. An offset above 0 needs a toe, whose
@@ -38,8 +44,9 @@ None.
 - Mapping one colour means `fit` or `fit_profile`. Only preparing a photo and fitting a scale
   smoothly may bend hue, and only the first may move a colour that's inside.
 - A photo is measured hue by hue. At its own hue, a pixel that's outside asks for as much room as
-  the chroma that it has to give up. Colours within that much of the gamut's edge are eased inward,
-  unless they're muted.
+  it is beyond the gamut's edge, but for no more than three times the edge's chroma, or five times
+  the chroma that it comes out with. Colours within that much of the edge are eased inward, unless
+  they're muted.
 - The room that a pixel asks for fades with the gap in hue, and is gone by 42 degrees, however far
   outside the pixel is. Its lightness makes no difference to which colours give way. Pixels don't
   add up: a hue gives way by the most that any of them asks for.

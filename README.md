@@ -108,13 +108,19 @@ Lightness, chroma, hue and distance here are Oklab's.
 - Greys are only converted. So are muted colours, which have at most half the chroma that the target
   can show at their lightness and hue.
 - A colour as light as white or as dark as black becomes that, and makes no other give way.
+- Adding a pixel moves no other colour further than twice the chroma that the pixel comes out with
+  when it's prepared alone. So noise in the shadows, or a highlight, barely changes the rest. The
+  exception is a colour that bends in a deep hole of the gamut. Among the built-in targets, that's
+  only so of a few imaginary blues in ProPhoto.
+- A colour with over four times the chroma that the target can show at its lightness and hue may
+  lose detail.
 - Tiles with their combined measurement come out exactly as the whole photo would. A colour that's
   further out than those measured at its hue lands inside with no edge, but may lose detail.
 - NaN, infinity and overflow fail with `PixelNotFinite`, which has the first such pixel's position.
   A measurement for another target fails with `DifferentTargets`.
 
 From Display P3 or Adobe RGB to sRGB, more chroma comes out as more at the same lightness and hue,
-and no colour gains chroma. slow/survey.stet found that for Rec. 2020 and ProPhoto too, and that no
+up to that limit, and no colour gains chroma. slow/survey.stet found that for Rec. 2020 and ProPhoto too, and that no
 muted pixel moved. These are its worst figures over every 8-bit pixel going to sRGB, before
 rounding. The first of each pair is for a photo of them all. The second is the worst for the same
 pixels given an empty photo's measurement, or one of twelve that change sharply with hue.
@@ -234,8 +240,8 @@ proved for some sRGB and Display P3 types, though every type runs the same code.
     - It would still be inside with twice its chroma.
   - Adding or removing pixels changes nothing for a colour that's 45° or more from each of them in
     hue. Nor does combining their measurement with the one that you pass in.
-  - A measurement, alone or combined, records at each pixel's hue at least the chroma that the pixel
-    has to give up. Finding that amount, and easing colours to make room for it, are only tested. So
+  - A measurement, alone or combined, records at each pixel's hue at least the room that the pixel
+    asks for. Finding that amount, and easing colours to make room for it, are only tested. So
     detail, smoothness, hue and lightness aren't proved.
   - A pixel that's outside, and as light as white or as dark as black, becomes that, and adds
     nothing to the measurement.

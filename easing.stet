@@ -13,6 +13,15 @@ import ./space { Space, convert }
 
 const oklab = Space.lab(:oklab)
 
+// A pixel asks for at most this many times the rim's chroma as room, so colours keep their detail
+// out to four times the rim. The rim closes at black and white, so one there asks for next to none.
+const max_room_per_rim = 3.0
+
+// Trimming can leave a pixel far less chroma than the rim's, so its room is limited by what it
+// keeps too. Others give way by up to a third of the room, which has to be under twice what it
+// keeps.
+const max_room_per_kept = 5.0
+
 internal type Easing { internal readonly target: Profile, rim: Rim }
 
 internal fn Easing.new(target: Profile) -> Easing { Easing { target, rim: Rim.of(target) } }
@@ -35,7 +44,7 @@ internal spec fn is_bad(target: Profile, from: Space, coordinates: Triple) -> Bo
   is_outside(target, from, coordinates) and not is_finite(convert(from, oklab, coordinates))
 }
 
-// The chroma that a colour has beyond the rim. One that becomes white or black needs no room.
+// The room that a colour asks for beyond the rim. One that becomes white or black needs none.
 internal fn Easing.excess(self, from: Space, coordinates: Triple) -> Excess? fails NotFinite {
   spec held = convert(from, oklab, coordinates)
 
@@ -53,7 +62,9 @@ internal fn Easing.excess(self, from: Space, coordinates: Triple) -> Excess? fai
   lab = convert(from, oklab, coordinates)
   if not lab.all(value => value.is_finite()) { fail NotFinite {} }
   tint = try Tint.of(lab)
-  chroma = tint.chroma - @rim.chroma_at(tint.lightness, tint.a, tint.b)
+  rim = @rim.chroma_at(tint.lightness, tint.a, tint.b)
+  kept = chroma_of(convert(Space.rgb(@target), oklab, @converted(oklab, tint.with_chroma(rim))))
+  chroma = min(tint.chroma - rim, min(max_room_per_rim * rim, max_room_per_kept * kept))
   if chroma > 0.0 { Excess { chroma, hue: hue_of(lab) } } else { none }
 }
 
@@ -125,7 +136,7 @@ fn Easing.give_way(self, tint: Tint, reach: F64, from: Space, coordinates: Tripl
 
   rim = @rim.chroma_at(tint.lightness, tint.a, tint.b)
   chroma = eased(tint.chroma, rim, reach) else return @converted(from, coordinates)
-  @converted(oklab, [tint.lightness, chroma * tint.a, chroma * tint.b])
+  @converted(oklab, tint.with_chroma(chroma))
 }
 
 // The colours that `fit` only converts.
@@ -155,6 +166,8 @@ fn eased(chroma: F64, rim: F64, reach: F64) -> F64? {
 // An Oklab colour's hue, as Oklch gives it.
 internal fn hue_of(lab: Triple) -> F64 { Form.polar.from_rectangular(lab)[2] }
 
+internal fn chroma_of(lab: Triple) -> F64 { lab[1].hypot(lab[2]) }
+
 // A colour between black and white that has a hue. `a` and `b` are that hue's at a chroma of 1.
 data Tint { lightness: F64, chroma: F64, a: F64, b: F64 }
 
@@ -168,3 +181,5 @@ fn Tint.of(lab: Triple) -> Tint? {
   length = (a / scale).hypot(b / scale)
   Tint { lightness, chroma: scale * length, a: a / scale / length, b: b / scale / length }
 }
+
+fn Tint.with_chroma(self, chroma: F64) -> Triple { [@lightness, chroma * @a, chroma * @b] }

@@ -23,7 +23,7 @@ DifferentTargets is Shown {
   fn text(self) -> Text { "the measurement was made for another target's gamut" }
 }
 
-// The Oklab chroma that one pixel has to give up, and its hue, from 0 to 360 degrees.
+// The Oklab chroma that one pixel asks for as room, and its hue, from 0 to 360 degrees.
 internal data Excess { chroma: F64, hue: F64 } where chroma > 0.0
 
 // How far some pixels go outside one target's gamut, at each hue.

@@ -53,7 +53,7 @@ fn survey<S: RgbSpace>(name: Str) -> Bool {
   keeps_rules
 }
 
-// A measurement that changes with hue as fast as any can, since its pixels are so far outside.
+// A measurement that changes sharply with hue, since its pixels ask for all the room that they may.
 fn five_far_hues(first: F64) -> Measurement {
   colours = List.filled_by(5, i => Oklch(0.6, 1e9, first + 72.0 * F64(i)))
   Photo(colours).measure(Srgb.profile)
@@ -107,10 +107,14 @@ fn Worst.note_pixel(edit self, before: Oklch, after: Oklch) {
   }
 
   moved = after.distance(before)
-  if moved > 1e-12 {
-    most = Oklch { ..before, chroma: 1.0 }.fit<Srgb>().to<Oklch>().chroma
-    if before.chroma <= most / 2.0 { @muted_move = max(@muted_move, moved) }
+  if moved > 1e-12 and before.chroma <= most_chroma(before) / 2.0 {
+    @muted_move = max(@muted_move, moved)
   }
+}
+
+// The most that sRGB can show at this colour's lightness and hue.
+fn most_chroma(colour: Oklch) -> F64 {
+  Oklch { ..colour, chroma: 1.0 }.fit<Srgb>().to<Oklch>().chroma
 }
 
 fn Worst.note_step(edit self, pair: (Oklab, Oklab), neighbour: (Oklab, Oklab)) {
@@ -118,7 +122,7 @@ fn Worst.note_step(edit self, pair: (Oklab, Oklab), neighbour: (Oklab, Oklab)) {
 }
 
 // Walks out from grey to a grid of pixels on the surface of S, in 50 steps of chroma, and counts
-// the steps that don't come out with more.
+// the steps that don't come out with more. It stops at four times the chroma that sRGB can show.
 fn flat_steps<S: RgbSpace>(measurement: Measurement) -> Int {
   var flat = 0
   for red in 0..256 by 3 {
@@ -129,7 +133,8 @@ fn flat_steps<S: RgbSpace>(measurement: Measurement) -> Int {
         continue
       }
 
-      ray = List.filled_by(51, i => Oklch { ..end, chroma: end.chroma * F64(i) / 50.0 })
+      far = min(end.chroma, 4.0 * most_chroma(end))
+      ray = List.filled_by(51, i => Oklch { ..end, chroma: far * F64(i) / 50.0 })
       for given in [none, some(measurement)] {
         chromas = Photo(ray).prepare<Srgb>(given).map(prepared => prepared.to<Oklch>().chroma)
         for i in 1..51 {

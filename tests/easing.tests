@@ -248,9 +248,16 @@ test "a colour gives way no more than if each pixel near it were at its own hue"
   var rng = random.new(seed)
   (lightness, hue) = (between(edit rng, 0.01, 0.99), between(edit rng, -90.0, 240.0))
   edge = most_chroma(Srgb.profile, lightness, hue)
-  others = any_colours(edit rng, Srgb.profile, 8)
+
+  // The pixels move to where this hue is widest. Beyond four times that, one would ask for less.
+  edges = List.filled_by(19, i => Oklch(F64(i + 1) / 20.0, 1, hue).fit<Srgb>().to<Oklch>())
+  widest = edges.max_by(colour => colour.chroma) else panic("there are edges")
+  others = any_colours(edit rng, Srgb.profile, 8).filter(other => {
+    Photo([other]).measure(Srgb.profile).reach <= 3.0 * widest.chroma
+  })
+
   moved = others.filter(other => hue_gap(other.hue, hue) < 45.0).map(other => {
-    Oklch(lightness, edge + Photo([other]).measure(Srgb.profile).reach, hue)
+    Oklch(widest.lightness, widest.chroma + Photo([other]).measure(Srgb.profile).reach, hue)
   })
 
   colours = [Oklch(lightness, edge, hue)]
@@ -261,14 +268,17 @@ test "a colour gives way no more than if each pixel near it were at its own hue"
   expect chroma >= least - 1e-8
 }
 
-test "strong colours keep their detail at every hue, whatever else is outside" (seed: Int) {
+test "colours keep their detail out to four times the gamut's chroma, whatever else is outside" (
+  seed: Int,
+) {
   var rng = random.new(seed)
   others = any_colours(edit rng, Srgb.profile, rng.below(6))
 
   // Round hues are tried too, since those are where a measurement might be divided.
   hue = each(between(edit rng, 0.0, 360.0), 6.0 * F64(rng.below(61)), -1e-13)
   lightness = between(edit rng, 0.1, 0.95)
-  (edge, beyond) = (most_chroma(Srgb.profile, lightness, hue), between(edit rng, 0.001, 0.3))
+  edge = most_chroma(Srgb.profile, lightness, hue)
+  beyond = [between(edit rng, 0.001, 3.0 * edge), 3.0 * edge][rng.below(2)]
   ray = List.filled_by(101, i => Oklch(lightness, edge + beyond * F64(i) / 100.0, hue))
   colours = ray + others
   chromas = Photo(colours).prepare<Srgb>().map(colour => colour.to<Oklch>().chroma)

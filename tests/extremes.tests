@@ -1,6 +1,8 @@
 // A pixel that comes out nearly black or white barely changes the rest of a photo.
 
-import colourspace { Colour, LinearRgb, Oklch, Photo, ProPhoto, Profile, RgbSpace, Srgb }
+import colourspace {
+  AdobeRgb, Colour, DisplayP3, LinearRgb, Oklch, Photo, ProPhoto, Profile, Rec2020, RgbSpace, Srgb,
+}
 import random
 import ./helpers { any_target, between, in_oklch, most_chroma, srgb }
 
@@ -33,6 +35,13 @@ fn any_colour(edit rng: random.Rng, target: Profile, near: F64) -> Oklch {
   Oklch(lightness, share * most_chroma(target, lightness, hue), hue)
 }
 
+// Other gamuts may have a deep hole, beside which a colour can move further. NOTES.md says why.
+const displays = [Srgb.profile, DisplayP3.profile, AdobeRgb.profile, Rec2020.profile]
+
+fn is_bent(colour: Oklch, answer: Oklch) -> Bool {
+  answer.distance(Oklch { ..colour, chroma: answer.chroma }) > 1e-9
+}
+
 test "adding a pixel moves no colour further than twice the chroma that it comes out with" (
   seed: Int,
 ) {
@@ -45,8 +54,18 @@ test "adding a pixel moves no colour further than twice the chroma that it comes
       Photo(pixels).prepare_profile(target).map(channels => in_oklch(target, channels))
     }) else panic("there are three")
 
-    for i, colour in without {
-      expect together[i + 1].distance(colour) <= 2.0 * alone[0].chroma
+    for i, before in without {
+      (colour, after) = (colours[i + 1], together[i + 1])
+      if displays.has(target) or not (is_bent(colour, before) or is_bent(colour, after)) {
+        expect after.distance(before) <= 2.0 * alone[0].chroma
+      }
     }
   }
+}
+
+// Both move further than twice the pale pixel's chroma, which is the exception in NOTES.md.
+test "beside ProPhoto's hole, imaginary blues that give way keep their order" {
+  colours = [Oklch(0.97, 0.14, 196.14), Oklch(0.45, 1.02, 196.14), Oklch(0.45, 1.0214, 196.14)]
+  chromas = Photo(colours).prepare<ProPhoto>().map(colour => colour.to<Oklch>().chroma)
+  expect chromas[1] < chromas[2] < 1.02
 }
