@@ -284,6 +284,33 @@ pub proof fn a_measured_pixel_has_room(
   }
 }
 
+// For a pixel that's outside, between black and white, and not a grey. `alone` is a photo of it.
+pub proof fn the_reach_covers_what_a_pixel_loses(
+  photo: Photo,
+  i: Size,
+  alone: Photo,
+  target: Profile,
+) {
+  require i < photo.size(), is_outside(target, photo.space, photo.at(i))
+  require alone.size() == 1,
+    identical(alone.space, photo.space),
+    identical(alone.at(0), photo.at(i))
+
+  spec before = convert(photo.space, Space.lab(:oklab), photo.at(i))
+
+  claim if 0.0 < before[0] < 1.0
+      and (before[1] != 0.0 or before[2] != 0.0)
+      and photo.measure(target) returns measurement
+      and alone.prepare_profile(target) returns prepared {
+    measurement.reach > 0.0 and not (chroma_lost(before, target, prepared[0]) > measurement.reach)
+  }
+}
+
+pub spec fn chroma_lost(before: [F64; 3], target: Profile, channels: [F64; 3]) -> F64 {
+  after = convert(Space.rgb(target), Space.lab(:oklab), channels)
+  before[1].hypot(before[2]) - after[1].hypot(after[2])
+}
+
 proof fn far_pixels_leave_the_marks_empty(photo: Photo, target: Profile, hue: F64) {
   require every i in 0..photo.size() { is_inside_or_far(photo, i, target, hue) }
 
