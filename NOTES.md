@@ -28,6 +28,8 @@
 13. My chart's scale is inside the target, has no edge between two sRGB colours through Oklab, and
     keeps every sample that's already inside.
 14. A pixel that comes out nearly black or white barely changes the rest of my photo.
+15. A photo's reach is never less than the chroma that one of its pixels, between black and white,
+    loses when prepared alone.
 
 ## Other rules
 - A gamma must be from 1 to 10, and an offset from 0 to 1. An offset above 0 needs a toe, whose

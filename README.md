@@ -96,7 +96,7 @@ fn main() {
 | `photo.prepare<S>()` | Gives an `Rgb<S>` for each pixel, in order. |
 | `photo.prepare_profile(target)`, `prepare_8_bit`, `prepare_16_bit` | The same for a profile, as channels from 0 to 1 or rounded to levels. |
 | `photo.measure(target)`, `measurement.combined(other)` | Measures how far pixels go outside, at each hue. Each `prepare` call takes a measurement as its last argument, in place of the photo's own. |
-| `measurement.reach` | The most chroma that any of its pixels has to give up, whatever the hue. |
+| `measurement.reach` | The most chroma that any of its pixels loses when prepared alone, to within 1e-9. It's above 0 whenever one is outside. Pixels as light as white or as dark as black don't count. |
 
 Lightness, chroma, hue and distance here are Oklab's.
 

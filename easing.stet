@@ -22,6 +22,9 @@ const max_room_per_rim = 3.0
 // keeps.
 const max_room_per_kept = 5.0
 
+// A pixel that's outside counts as losing at least this, so that a reach of 0 means all are inside.
+const least_loss = F64.epsilon()
+
 internal type Easing { internal readonly target: Profile, rim: Rim }
 
 internal fn Easing.new(target: Profile) -> Easing { Easing { target, rim: Rim.of(target) } }
@@ -44,7 +47,13 @@ internal spec fn is_bad(target: Profile, from: Space, coordinates: Triple) -> Bo
   is_outside(target, from, coordinates) and not is_finite(convert(from, oklab, coordinates))
 }
 
-// The room that a colour asks for beyond the rim. One that becomes white or black needs none.
+// How much less chroma the target's encoded channels have than an Oklab colour.
+internal spec fn chroma_lost(before: [F64; 3], target: Profile, channels: [F64; 3]) -> F64 {
+  after = convert(Space.rgb(target), Space.lab(:oklab), channels)
+  before[1].hypot(before[2]) - after[1].hypot(after[2])
+}
+
+// What a colour that's outside loses and asks for. One that becomes white or black doesn't count.
 internal fn Easing.excess(self, from: Space, coordinates: Triple) -> Excess? fails NotFinite {
   spec held = convert(from, oklab, coordinates)
 
@@ -57,15 +66,40 @@ internal fn Easing.excess(self, from: Space, coordinates: Triple) -> Excess? fai
     result is none
   }
 
+  // Alone, a colour has no more room than it asks for.
+  claim if succeeds and is_outside(@target, from, coordinates) and Tint.of(held) is not none {
+    result is some(excess) and every reach: F64, channels: Triple {
+      if 0.0 <= reach <= excess.room and @is_answer(channels, reach, from, coordinates) {
+        not (chroma_lost(held, @target, channels) > excess.loss)
+      }
+    }
+  }
+
   if @is_inside(from, coordinates) { return none }
 
   lab = convert(from, oklab, coordinates)
   if not lab.all(value => value.is_finite()) { fail NotFinite {} }
   tint = try Tint.of(lab)
   rim = @rim.chroma_at(tint.lightness, tint.a, tint.b)
-  kept = chroma_of(convert(Space.rgb(@target), oklab, @converted(oklab, tint.with_chroma(rim))))
-  chroma = min(tint.chroma - rim, min(max_room_per_rim * rim, max_room_per_kept * kept))
-  if chroma > 0.0 { Excess { chroma, hue: hue_of(lab) } } else { none }
+
+  // Prepared alone, a colour beyond the rim lands on it. One within it loses chroma to the trim.
+  alone = if tint.chroma <= rim or @is_muted(lab) {
+    @converted(from, coordinates)
+  } else {
+    @converted(oklab, tint.with_chroma(rim))
+  }
+
+  kept = chroma_of(convert(Space.rgb(@target), oklab, alone))
+  most_room = min(max_room_per_rim * rim, max_room_per_kept * kept)
+  room = min(tint.chroma - rim, most_room).max_ignoring_nan(0.0)
+  prove room == 0.0 or room <= tint.chroma - rim
+  prove every reach: F64, channels: Triple {
+    if 0.0 <= reach <= room and @is_answer(channels, reach, from, coordinates) {
+      identical(channels, alone)
+    }
+  }
+
+  Excess { loss: (chroma_of(lab) - kept).max_ignoring_nan(least_loss), room, hue: hue_of(lab) }
 }
 
 // The target's encoded channels, for a colour in a photo that has this measurement.
@@ -98,10 +132,7 @@ internal fn Easing.apply(self, measurement: Measurement, from: Space, coordinate
   lab = convert(from, oklab, coordinates)
   tint = Tint.of(lab) else return gamut.fit(@target, from, coordinates, :oklab)
 
-  // Most of a photo is muted, which this shows without finding the rim.
-  if gamut.is_inside(@target, oklab, [lab[0], 2.0 * lab[1], 2.0 * lab[2]]) {
-    return @converted(from, coordinates)
-  }
+  if @is_muted(lab) { return @converted(from, coordinates) }
 
   @give_way(tint, measurement.reach_at(hue_of(lab)), from, coordinates)
 }
@@ -118,9 +149,9 @@ spec fn Easing.is_answer(
   tint = Tint.of(lab)
     else return gamut.fit(@target, from, coordinates, :oklab) returns alone and channels == alone
   if gamut.is_inside(@target, oklab, [lab[0], 2.0 * lab[1], 2.0 * lab[2]]) {
-    channels == @converted(from, coordinates)
+    identical(channels, @converted(from, coordinates))
   } else {
-    channels == @give_way(tint, reach, from, coordinates)
+    identical(channels, @give_way(tint, reach, from, coordinates))
   }
 }
 
@@ -128,7 +159,18 @@ spec fn Easing.is_answer(
 fn Easing.give_way(self, tint: Tint, reach: F64, from: Space, coordinates: Triple) -> Triple {
   claim is_in_cube(result)
   claim if reach == 0.0 and not is_outside(@target, from, coordinates) {
-    result == @converted(from, coordinates)
+    identical(result, @converted(from, coordinates))
+  }
+
+  // With no more room than it needs itself, a colour is only trimmed, or else lands on the rim.
+  claim if @rim.chroma_at(tint.lightness, tint.a, tint.b) returns edge
+      and (reach == 0.0 or 0.0 < reach <= tint.chroma - edge)
+      and is_outside(@target, from, coordinates) {
+    if tint.chroma <= edge {
+      identical(result, @converted(from, coordinates))
+    } else {
+      identical(result, @converted(oklab, tint.with_chroma(edge)))
+    }
   }
 
   // Rounding can put a colour on the surface beyond the rim, so this isn't left to `eased`.
@@ -137,6 +179,11 @@ fn Easing.give_way(self, tint: Tint, reach: F64, from: Space, coordinates: Tripl
   rim = @rim.chroma_at(tint.lightness, tint.a, tint.b)
   chroma = eased(tint.chroma, rim, reach) else return @converted(from, coordinates)
   @converted(oklab, tint.with_chroma(chroma))
+}
+
+// Most of a photo is muted, which this shows without finding the rim.
+fn Easing.is_muted(self, lab: Triple) -> Bool {
+  gamut.is_inside(@target, oklab, [lab[0], 2.0 * lab[1], 2.0 * lab[2]])
 }
 
 // The colours that `fit` only converts.
@@ -153,11 +200,15 @@ fn Easing.converted(self, from: Space, coordinates: Triple) -> Triple {
 // Squeezes the chromas from a knee out to `rim + reach` into the room between that knee and the
 // rim. Returns none for a chroma below the knee, which stays as it is.
 fn eased(chroma: F64, rim: F64, reach: F64) -> F64? {
+  claim if rim >= 0.0 and (reach == 0.0 or 0.0 < reach <= chroma - rim) {
+    if chroma <= rim { result is none } else { identical(result, some(rim)) }
+  }
+
   // The knee is as far inside as the photo goes outside, but it stops short of the muted colours.
   room = min(reach, rim / 2.0)
   knee = rim - room
   if chroma <= knee { return none }
-  if chroma >= rim + reach { return rim }
+  if not (chroma - rim < reach) { return rim }
 
   // This curve leaves the knee with a slope of 1, so there's no crease, and it never levels off.
   knee + 1.0 / (1.0 / (chroma - knee) + (1.0 / room - 1.0 / (room + reach)))
@@ -166,7 +217,7 @@ fn eased(chroma: F64, rim: F64, reach: F64) -> F64? {
 // An Oklab colour's hue, as Oklch gives it.
 internal fn hue_of(lab: Triple) -> F64 { Form.polar.from_rectangular(lab)[2] }
 
-internal fn chroma_of(lab: Triple) -> F64 { lab[1].hypot(lab[2]) }
+fn chroma_of(lab: Triple) -> F64 { lab[1].hypot(lab[2]) }
 
 // A colour between black and white that has a hue. `a` and `b` are that hue's at a chroma of 1.
 data Tint { lightness: F64, chroma: F64, a: F64, b: F64 }

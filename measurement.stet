@@ -1,8 +1,8 @@
 // What measuring a photo finds, which is all that one pixel's answer knows of the others.
 //
 // It holds a reach at each of 60 marks round the hue circle, and a colour's reach is between those
-// of the two marks beside its hue. A pixel asks for its whole excess at the two marks beside it, so
-// there's always room for it, and for less and less at the next few. Each mark keeps the most that
+// of the two marks beside its hue. A pixel asks for all of its room at the two marks beside it, so
+// it always has that much, and for less and less at the next few. Each mark keeps the most that
 // it's asked for, so the pixels' order makes no difference, and nor does cutting them into tiles.
 
 import ./basis { Basis }
@@ -23,19 +23,21 @@ DifferentTargets is Shown {
   fn text(self) -> Text { "the measurement was made for another target's gamut" }
 }
 
-// The Oklab chroma that one pixel asks for as room, and its hue, from 0 to 360 degrees.
-internal data Excess { chroma: F64, hue: F64 } where chroma > 0.0
+// For a pixel that's outside, the Oklab chroma that it loses when it's prepared alone, the chroma
+// beyond the rim that it asks others to make room for, and its hue, from 0 to 360 degrees.
+internal data Excess { loss: F64, room: F64, hue: F64 } where loss > 0.0, room >= 0.0
 
 // How far some pixels go outside one target's gamut, at each hue.
 pub type Measurement {
   internal readonly target: Basis,
 
-  // The most Oklab chroma that any of the pixels has to give up, whatever the hue.
+  // The most Oklab chroma that any of the pixels loses when it's prepared alone. It's above 0 if
+  // any is outside, not counting those that are as light as white or as dark as black.
   pub readonly reach: F64,
   internal readonly marks: [F64; mark_count],
 }
   claim @reach >= 0.0
-  claim every held in @marks { identical(held, 0.0) or 0.0 < held <= @reach }
+  claim every held in @marks { identical(held, 0.0) or (held > 0.0 and @reach > 0.0) }
 
 // The measurement of no pixels.
 internal fn Measurement.empty(target: Basis) -> Measurement {
@@ -43,12 +45,12 @@ internal fn Measurement.empty(target: Basis) -> Measurement {
 }
 
 internal fn Measurement.add(edit self, excess: Excess) {
-  claim identical(@target, old @target) and @reach == max(old @reach, excess.chroma)
+  claim identical(@target, old @target) and @reach == max(old @reach, excess.loss)
   claim every mark in 0..mark_count {
     @marks[mark] == max((old @marks)[mark], excess.asked_at(mark))
   }
 
-  @reach = max(@reach, excess.chroma)
+  @reach = max(@reach, excess.loss)
   for mark in 0..mark_count { @marks[mark] = max(@marks[mark], excess.asked_at(mark)) }
 }
 
@@ -69,7 +71,7 @@ pub fn Measurement.combined(self, other: Measurement) -> Measurement fails Diffe
 
 // How far beyond the rim the colours of one hue have to make room for.
 internal fn Measurement.reach_at(self, hue: F64) -> F64 {
-  claim 0.0 <= result <= @reach
+  claim result >= 0.0 and if @reach == 0.0 { result == 0.0 }
 
   (before, after) = marks_beside(hue)
   between(@marks[before], @marks[after], hue / degrees_per_mark - F64(before))
@@ -87,12 +89,12 @@ internal fn marks_beside(hue: F64) -> (Int, Int) {
 
 // The reach that a pixel asks for at one mark.
 internal fn Excess.asked_at(self, mark: Int) -> F64 {
-  claim 0.0 <= result <= @chroma
+  claim 0.0 <= result <= @room
 
   apart = (@hue / degrees_per_mark - F64(mark)).abs()
   gap = min(apart, F64(mark_count) - apart)
-  if gap <= 1.0 { return @chroma }
-  if gap < fade_marks { between(@chroma, 0.0, (gap - 1.0) / (fade_marks - 1.0)) } else { 0.0 }
+  if gap <= 1.0 { return @room }
+  if gap < fade_marks { between(@room, 0.0, (gap - 1.0) / (fade_marks - 1.0)) } else { 0.0 }
 }
 
 // The reach that's a share of the way from one to another, going by how far they move colours. On a
@@ -128,8 +130,8 @@ internal proof fn a_far_pixel_asks_for_nothing(excess: Excess, hue: F64) {
 internal proof fn a_pixel_asks_for_all_beside_it(excess: Excess) {
   require 0.0 <= excess.hue <= 360.0
 
-  claim excess.asked_at(marks_beside(excess.hue).0) == excess.chroma
-  claim excess.asked_at(marks_beside(excess.hue).1) == excess.chroma
+  claim excess.asked_at(marks_beside(excess.hue).0) == excess.room
+  claim excess.asked_at(marks_beside(excess.hue).1) == excess.room
 
   (before, after) = marks_beside(excess.hue)
   position = excess.hue / degrees_per_mark

@@ -4,7 +4,7 @@ import ./colourspace {
   Colour, DisplayP3, Gradient, HuePath, LinearRgb, Measurement, Perceptual, Photo, Profile, Rgb,
   RgbSpace, Space, Srgb,
 }
-import ./easing { Easing, hue_of, is_outside }
+import ./easing { Easing, chroma_lost, hue_of, is_outside }
 import ./gamut { is_in_cube, is_trimmed }
 import ./measurement {
   a_far_pixel_asks_for_nothing, a_pixel_asks_for_all_beside_it, are_far_apart, mark_count,
@@ -275,8 +275,8 @@ pub proof fn a_measured_pixel_has_room(
 
   claim if Easing(target).excess(photo.space, photo.at(i)) returns some(excess)
       and photo.measure(target) returns own {
-    own.reach_at(hue_at(photo, i)) >= excess.chroma
-      and if own.combined(others) returns both { both.reach_at(hue_at(photo, i)) >= excess.chroma }
+    own.reach_at(hue_at(photo, i)) >= excess.room
+      and if own.combined(others) returns both { both.reach_at(hue_at(photo, i)) >= excess.room }
   }
 
   if Easing(target).excess(photo.space, photo.at(i)) returns some(excess) {
@@ -304,11 +304,12 @@ pub proof fn the_reach_covers_what_a_pixel_loses(
       and alone.prepare_profile(target) returns prepared {
     measurement.reach > 0.0 and not (chroma_lost(before, target, prepared[0]) > measurement.reach)
   }
-}
 
-pub spec fn chroma_lost(before: [F64; 3], target: Profile, channels: [F64; 3]) -> F64 {
-  after = convert(Space.rgb(target), Space.lab(:oklab), channels)
-  before[1].hypot(before[2]) - after[1].hypot(after[2])
+  if Easing(target).excess(photo.space, photo.at(i)) returns some(excess)
+      and alone.measure(target) returns own {
+    prove every held in own.marks { held <= excess.room }
+    prove own.reach_at(hue_at(photo, i)) <= excess.room
+  }
 }
 
 proof fn far_pixels_leave_the_marks_empty(photo: Photo, target: Profile, hue: F64) {

@@ -59,6 +59,8 @@ internal fn Rim.for_scale(profile: Profile) -> Rim {
 
 // The lightness is between 0 and 1, and `a` and `b` are those of the hue at a chroma of 1.
 internal fn Rim.chroma_at(self, lightness: F64, a: F64, b: F64) -> F64 {
+  claim result >= 0.0
+
   steps = Model.oklab.responses([0.0, a, b])
   signals = map_three(steps, step => Cubic.cubed(lightness, step))
   channels = map_three(

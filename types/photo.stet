@@ -67,16 +67,16 @@ pub spec fn Photo.is_first_bad(self, target: Profile, position: Int) -> Bool {
     and every i in 0..position { not is_bad(target, @space, @at(i)) }
 }
 
-// The measurement is for this target, and its reach is the greatest excess of any pixel, or 0.
+// The measurement is for this target, and its reach is the greatest loss of any pixel, or 0.
 pub spec fn Photo.is_measured_by(self, target: Profile, measurement: Measurement) -> Bool {
   easing = Easing(target)
   measurement.target == target.basis
     and (every i in 0..@size() {
       easing.excess(@space, @at(i)) returns found
-        and if found is some(excess) { excess.chroma <= measurement.reach }
+        and if found is some(excess) { excess.loss <= measurement.reach }
     })
     and (measurement.reach == 0.0 or any i in 0..@size() {
-      easing.excess(@space, @at(i)) returns some(excess) and excess.chroma == measurement.reach
+      easing.excess(@space, @at(i)) returns some(excess) and excess.loss == measurement.reach
     })
 }
 
