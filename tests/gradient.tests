@@ -1,9 +1,9 @@
 import colourspace {
-  AdobeRgb, Colour, D50, Gradient, Hsl, Hsv, HuePath, Lch, LinearRgb, NotFinite, Oklab, Oklch, Rgb,
-  Space, Srgb, Stop,
+  AdobeRgb, Colour, D50, D65, Gradient, Hsl, Hsv, HuePath, Lch, LinearRgb, NotFinite, Oklab, Oklch,
+  Rgb, Space, Srgb, Stop, Xyz,
 }
 import random
-import ./helpers { error, hue_gap }
+import ./helpers { error, hue_gap, srgb }
 
 const black = Rgb<Srgb>(0, 0, 0)
 const white = Rgb<Srgb>(1, 1, 1)
@@ -85,6 +85,24 @@ test "a grey takes the hue of the other end" {
 test "HSL's white counts as a grey at any saturation" {
   gradient = Gradient.new([Hsl<Srgb>(0, 1, 1), Hsl<Srgb>(240, 1, 0.5)], Hsl<Srgb>.space)
   expect gradient.at(0.5) == Hsl(240, 1, 0.75)
+}
+
+fn check_light_blue<C: Colour>(published: C) {
+  for (space, middle) in [(Oklch.space, "#79a4ff"), (Hsl<Srgb>.space, "#9f9fdf")] {
+    gradient = Gradient.new([published, blue.to<C>()], space)
+    expect Srgb.to_hex(gradient.at(0.5).fit<Srgb>()) == middle
+    expect gradient.at(0.0).coordinates() == published.coordinates()
+  }
+}
+
+test "halfway from a published white to blue is light blue" {
+  check_light_blue(Xyz<D65>(0.95047, 1, 1.08883))
+  check_light_blue(Xyz<D50>(0.9642, 1, 0.8249))
+}
+
+test "a colour that's one level from white is no grey" {
+  expect Srgb.to_hex(Gradient.new([srgb("#fffffe"), blue], Oklch.space).at(0.5).fit<Srgb>())
+    == "#00c0b1"
 }
 
 test "a gradient doesn't clip what it mixes" {
