@@ -17,6 +17,14 @@ test "a grey is a colour whose chroma is within 1e-12 of its lightness" {
   expect (Rgb<Srgb>(level, level, level - chroma).to<Hsv<Srgb>>().saturation == 0.0) == is_grey
 }
 
+test "a gradient's grey has a chroma within 0.0002 of its lightness, if it's mixed with a hue" {
+  (share, is_grey) = each((0.000199, true), (0.000201, false))
+  level = each(1e-3, 0.25, 1.0, 1e3, -0.25)
+  colours = [Oklch(level, share * level.abs(), 0), Oklch(level, 0.1 * level.abs(), 90)]
+  expect Gradient.new(colours, Oklch.space).at(0.5).hue == if is_grey { 90.0 } else { 45.0 }
+  expect Gradient.new(colours, Oklab.space).at(0.5).hue < 89.9
+}
+
 fn halfway_hue(to: F64, path: HuePath) -> F64 {
   Gradient.new([Oklch(0.7, 0.1, 0), Oklch(0.7, 0.1, to)], Oklch.space, path).at(0.5).hue
 }

@@ -5,7 +5,7 @@ import colourspace {
   Space, Srgb, Stop, Xyz,
 }
 import random
-import ./helpers { any_profile, between, error, hue_gap }
+import ./helpers { any_profile, any_target, between, error, hue_gap }
 
 // The angle that a path turns through, between two hues that are from 0 up to 360.
 fn turn(from: F64, to: F64, path: HuePath) -> F64 {
@@ -26,7 +26,12 @@ fn turn(from: F64, to: F64, path: HuePath) -> F64 {
 
 // Mixes two colours of one type. `hue` says which coordinate is the hue, if any is.
 fn mixed<C: Colour>(from: C, to: C, share: F64, hue: Int?, path: HuePath) -> C {
-  (a, b) = (from.coordinates(), to.coordinates())
+  [a, b] = [from, to].map(colour => {
+    Oklch { lightness, chroma, .. } = colour.to<Oklch>()
+    is_grey = hue is not none and chroma <= 0.0002 * lightness
+    (if is_grey { Oklab(lightness, 0, 0).to<C>() } else { colour }).coordinates()
+  }) else panic("there are two")
+
   var mix = copy a
   for i in 0..3 { mix[i] += share * (b[i] - a[i]) }
   if hue is some(h) {
@@ -134,6 +139,26 @@ test "equal and opposite hues take their documented way in any profile's HSL and
   // The ways differ by at least 180 degrees there. On the steepest curves, rounding is worth a few.
   halfway = Gradient.new(colours, space, path).at(0.5).to_space(space)[0]
   expect hue_gap(halfway, from + turn(from, to, path) / 2.0) < 10.0
+}
+
+// The stop is in the middle, so that it ends one blend and begins another.
+test "a chroma of at most 0.0002 of the lightness is mixed as that grey, wherever there's a hue" (
+  seed: Int,
+  path: HuePath,
+) {
+  var rng = random.new(seed)
+  profile = any_target(edit rng)
+  space =
+    each(Oklch.space, Space.lch(:cielab(profile.white)), Space.hsl(profile), Space.hsv(profile))
+  lightness = [1.0, rng.float(), 10.0.pow(between(edit rng, -3.0, 1.0))][rng.below(3)]
+  chroma = 0.0002 * lightness * [1.0, -1.0, 10.0.pow(between(edit rng, -6.0, 0.0))][rng.below(3)]
+  stop = Oklch(lightness, chroma, between(edit rng, 0.0, 360.0))
+  other = Oklch(0.6, 0.1, between(edit rng, 0.0, 360.0))
+
+  samples = Gradient.new([other, stop, other], space, path).samples(5)
+  exact = Gradient.new([other, Oklch(lightness, 0, 0), other], space, path).samples(5)
+  expect samples[2] == stop
+  for i in [1, 3] { expect samples[i].distance(exact[i]) < 1e-9 }
 }
 
 test "the path is the shorter one unless it's given" {
