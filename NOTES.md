@@ -57,7 +57,9 @@
   another target's, or applying it to another target, fails.
 - Measuring or preparing fails on just the pixels that `fit` fails on. A position counts from 0, in
   the tile that was given.
-- In a gradient, a grey takes the hue of the colour that it's mixed with. A negative chroma is mixed
+- In a gradient, a grey takes the hue of the colour that it's mixed with. An exact white or black
+  that's given in the HSL or HSV that it's mixed in keeps the saturation that it was given.
+- A negative chroma is mixed
   as it's given, and isn't first turned into the opposite hue.
 - Between opposite hues, `:shorter` increases and `:longer` decreases. Between equal hues, only
   `:longer` makes a full turn. Hues within 1e-6 degrees of equal, or of opposite, count as such. In

@@ -2,7 +2,7 @@
 
 import ./form { Form }
 import ./matrix { Triple, map_three }
-import ./space { Space }
+import ./space { Space, convert }
 
 // Which way a gradient goes round the hue circle. Between opposite hues, `shorter` increases and
 // `longer` decreases. Between equal ones, only `longer` makes a full turn.
@@ -11,6 +11,25 @@ pub type HuePath = shorter | longer | increasing | decreasing
 // Hues that are within this many degrees of equal, or of opposite, count as exactly so. Otherwise
 // rounding would decide whether a gradient from red to dark red goes through the whole rainbow.
 const hue_tolerance = 1e-6
+
+// A colour whose Oklab chroma is within this fraction of its lightness is mixed as a grey. That
+// covers a white that's published to four places, but not a colour one 8-bit level from a grey.
+const max_grey_chroma = 0.0002
+
+const oklch = Space.lch(:oklab)
+
+// The coordinates in `space` that a colour is mixed as.
+internal fn mixing_point(source: Space, space: Space, coordinates: Triple) -> Triple {
+  point = convert(source, space, coordinates)
+  if space.form is :rectangular or space.form.is_grey(point) { return point }
+
+  [lightness, chroma, _] = convert(source, oklch, coordinates)
+  if chroma.is_finite() and chroma.abs() <= max_grey_chroma * lightness.abs() {
+    return convert(oklch, space, [lightness, 0.0, 0.0])
+  }
+
+  point
+}
 
 internal type Blend { from: Triple, to: Triple }
 

@@ -75,9 +75,10 @@ pub fn Gradient.with_stops(stops: [Stop<C>], through: Space, hue: HuePath = :sho
     if not (stops[i - 1].position <= stops[i].position) { fail :bad_positions }
   }
 
-  points = stops.map(stop => convert(C.space, through, stop.colour.coordinates()))
-  if not points.all(point => point.all(value => value.is_finite())) { fail :not_finite }
+  converted = stops.map(stop => stop.colour.to_space(through))
+  if not converted.all(point => point.all(value => value.is_finite())) { fail :not_finite }
 
+  points = stops.map(stop => mixing_point(C.space, through, stop.colour.coordinates()))
   blends = List.filled_by(points.size - 1, i => Blend.new(through, points[i], points[i + 1], hue))
   Gradient { stops: copy stops, space: through, blends }
 }
