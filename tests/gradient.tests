@@ -190,6 +190,15 @@ test "even samples have no long step where the path changes speed abruptly" {
   expect longest_step(Gradient.new([from, to], space).even_samples(256)) < 1.01
 }
 
+test "nor do they the longer way round, between two deep blues" {
+  (from, to, space) = each(
+    ("#2b2bd8", "#1729f5", Lch<D50>.space),
+    ("#411697", "#1a082d", Lch<D65>.space),
+    ("#4016fe", "#391ff1", Lch<D65>.space),
+  )
+  expect longest_step(Gradient.new([srgb(from), srgb(to)], space, :longer).even_samples(256)) < 1.01
+}
+
 // Channels in quarters make black, white, greys and the gamut's edges common. A path has at most
 // seven corners, which are HSL's six primary and secondary hues and its lightness of one half.
 test "any path's even samples are within 1% of even, but for those that cut a corner" (
