@@ -3,7 +3,7 @@ import colourspace {
   Rgb, Space, Srgb, Stop, Xyz,
 }
 import random
-import ./helpers { error, hue_gap, srgb }
+import ./helpers { between, error, hue_gap, srgb }
 
 const black = Rgb<Srgb>(0, 0, 0)
 const white = Rgb<Srgb>(1, 1, 1)
@@ -197,6 +197,21 @@ test "nor do they the longer way round, between two deep blues" {
     ("#4016fe", "#391ff1", Lch<D65>.space),
   )
   expect longest_step(Gradient.new([srgb(from), srgb(to)], space, :longer).even_samples(256)) < 1.01
+}
+
+// A path is infinitely fast where a cone goes dark. Random ends would hardly ever put that place at
+// a round share of the way, such as 5/8, which is where measuring the path is likely to look.
+test "nor do they wherever on the path a cone goes dark" (seed: Int) {
+  var rng = random.new(seed)
+  parts = F64(each(2, 3)).powi(2 + rng.below(25))
+  share = (between(edit rng, 0.4, 0.9) * parts).round() / parts
+
+  // The first cone's response is L + 0.396 a + 0.216 b.
+  (lightness, b) = (between(edit rng, 0.1, 0.3), between(edit rng, -0.2, 0.0))
+  dark = Oklab(lightness, -(lightness + 0.2158037573 * b) / 0.3963377774, b).to<LinearRgb<Srgb>>()
+  from = Rgb<Srgb>(rng.float(), rng.float(), rng.float()).to<LinearRgb<Srgb>>()
+  to = dark.scaled(1.0 / share).plus(from.scaled(1.0 - 1.0 / share))
+  expect longest_step(Gradient.new([from, to], LinearRgb<Srgb>.space).even_samples(256)) < 1.01
 }
 
 // Channels in quarters make black, white, greys and the gamut's edges common. A path has at most
