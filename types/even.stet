@@ -33,8 +33,8 @@ pub fn Gradient.even_samples(self, count: Size) -> List<C> fails NotFinite {
 // A blend is measured in straight pieces. They start out equal, and then the one that's furthest
 // from the real path is halved, again and again. That puts them where the path bends or changes
 // speed: at HSL's corners, and wherever one of Oklab's cones goes dark, as they all do at black.
-const first_pieces = 32
-const max_halvings = 1024
+const first_pieces = 16
+const max_halvings = 512
 
 // A piece that's this near to the path is left whole. Black to white is 1.
 const close_enough = 1e-8
@@ -42,50 +42,60 @@ const close_enough = 1e-8
 // A part of a blend, from one share of it to another.
 data Piece { start: F64, end: F64, length: F64 }
 
-// A piece that may still be halved. The colours are the path's at its start, middle and end, and
-// the error is how far that middle is from halfway between the other two.
-data Draft { start: F64, end: F64, colours: [Oklab; 3], error: F64 }
+// A piece that may still be halved. The colours are the path's at its ends and each quarter
+// between, and the error is the furthest that one is from halfway between its neighbours. The
+// middle alone wouldn't do, since it's exactly halfway where a cone goes dark right there.
+data Draft { start: F64, end: F64, colours: [Oklab; 5], error: F64 }
 
 // The pieces are in order.
 fn straight_pieces(blend: Blend, space: Space) -> List<Piece> {
   var drafts = Heap<Draft>()
   for i in 0..first_pieces {
     (start, end) = (F64(i) / F64(first_pieces), F64(i + 1) / F64(first_pieces))
-    (from, to) = (oklab_at(blend, space, start), oklab_at(blend, space, end))
-    drafts.push(Draft.new(blend, space, start, end, from, to), is_worse)
+    known = map_three([start, (start + end) / 2.0, end], share => oklab_at(blend, space, share))
+    drafts.push(Draft.new(blend, space, start, end, known), is_worse)
   }
 
   for _ in 0..max_halvings {
-    some(Draft { start, end, colours: [from, between, to], error }) = drafts.peek() else break
+    some(Draft { start, end, colours: [from, early, between, late, to], error }) =
+      drafts.peek() else break
     if not (error > close_enough) { break }
 
     middle = (start + end) / 2.0
-    drafts.replace_first(Draft.new(blend, space, start, middle, from, between), is_worse)
-    drafts.push(Draft.new(blend, space, middle, end, between, to), is_worse)
+    drafts.replace_first(Draft.new(blend, space, start, middle, [from, early, between]), is_worse)
+    drafts.push(Draft.new(blend, space, middle, end, [between, late, to]), is_worse)
   }
 
-  drafts.unordered().sorted_by(draft => draft.start).flat_map(Draft.halves)
+  drafts.unordered().sorted_by(draft => draft.start).flat_map(Draft.quarters)
 }
 
-fn Draft.new(blend: Blend, space: Space, start: F64, end: F64, from: Oklab, to: Oklab) -> Draft {
-  middle = (start + end) / 2.0
-  between = oklab_at(blend, space, middle)
+// Takes the colours at the start, the middle and the end.
+fn Draft.new(blend: Blend, space: Space, start: F64, end: F64, known: [Oklab; 3]) -> Draft {
+  [from, between, to] = known
+  quarter = (end - start) / 4.0
+  (early, late) = (oklab_at(blend, space, start + quarter), oklab_at(blend, space, end - quarter))
+  worst = max(bend(early, between, late), max(bend(from, early, between), bend(between, late, to)))
+
+  // One that's too narrow to divide would otherwise stay the worst for ever.
+  error = if end - quarter < end { worst } else { 0.0 }
+  Draft { start, end, colours: [from, early, between, late, to], error }
+}
+
+// How far a colour is from halfway between two others.
+fn bend(from: Oklab, between: Oklab, to: Oklab) -> F64 {
   halfway =
     Oklab((from.lightness + to.lightness) / 2.0, (from.a + to.a) / 2.0, (from.b + to.b) / 2.0)
-
-  // One that's too narrow to halve would otherwise stay the worst for ever.
-  error = if start < middle < end { between.distance(halfway) } else { 0.0 }
-  Draft { start, end, colours: [from, between, to], error }
+  between.distance(halfway)
 }
 
-// The middle is known by now, so it's used.
-fn Draft.halves(self) -> List<Piece> {
-  [from, between, to] = @colours
-  middle = (@start + @end) / 2.0
-  [
-    Piece { start: @start, end: middle, length: from.distance(between) },
-    Piece { start: middle, end: @end, length: between.distance(to) },
-  ]
+// The colours between are known by now, so they're used.
+fn Draft.quarters(self) -> List<Piece> {
+  quarter = (@end - @start) / 4.0
+  List.filled_by(4, i => Piece {
+    start: @start + F64(i) * quarter,
+    end: @start + F64(i + 1) * quarter,
+    length: @colours[i].distance(@colours[i + 1]),
+  })
 }
 
 fn is_worse(a: Draft, b: Draft) -> Bool { a.error > b.error }
