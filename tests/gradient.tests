@@ -195,13 +195,24 @@ test "nor do they the longer way round, between two deep blues" {
     ("#2b2bd8", "#1729f5", Lch<D50>.space),
     ("#411697", "#1a082d", Lch<D65>.space),
     ("#4016fe", "#391ff1", Lch<D65>.space),
+    ("#1b062f", "#071c9c", Lch<D65>.space),
+    ("#300fc5", "#011cdf", Lch<D65>.space),
   )
   expect longest_step(Gradient.new([srgb(from), srgb(to)], space, :longer).even_samples(256)) < 1.01
 }
 
+// These paths are the hardest to measure. The limit is tighter than the 1% that's promised, since
+// that has to hold for the worst of far more pairs than a test can draw.
+test "the longer way between any two deep blues, steps are even with room to spare" (seed: Int) {
+  var rng = random.new(seed)
+  ends = List.filled_by(2, _ => Rgb<Srgb>(rng.float() / 4.0, rng.float() / 4.0, rng.float()))
+  gradient = Gradient.new(ends, each(Lch<D50>.space, Lch<D65>.space), :longer)
+  expect longest_step(gradient.even_samples(256)) < 1.002
+}
+
 // A path is infinitely fast where a cone goes dark. Random ends would hardly ever put that place at
 // a round share of the way, such as 5/8, which is where measuring the path is likely to look.
-test "nor do they wherever on the path a cone goes dark" (seed: Int) {
+test "even samples have no long step, wherever on the path a cone goes dark" (seed: Int) {
   var rng = random.new(seed)
   parts = F64(each(2, 3)).powi(2 + rng.below(25))
   share = (between(edit rng, 0.4, 0.9) * parts).round() / parts
