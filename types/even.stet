@@ -34,10 +34,15 @@ pub fn Gradient.even_samples(self, count: Size) -> List<C> fails NotFinite {
 // from the real path is halved, again and again. That puts them where the path bends or changes
 // speed: at HSL's corners, and wherever one of Oklab's cones goes dark, as they all do at black.
 const first_pieces = 16
-const max_halvings = 512
+const usual_halvings = 512
 
 // A piece that's this near to the path is left whole. Black to white is 1.
 const close_enough = 1e-8
+
+// A path on which cones go dark several times uses those halvings up. It gets more, until each
+// piece is within this share of the blend's length.
+const max_halvings = 4096
+const max_error_share = 2e-6
 
 // A part of a blend, from one share of it to another.
 data Piece { start: F64, end: F64, length: F64 }
@@ -56,10 +61,12 @@ fn straight_pieces(blend: Blend, space: Space) -> List<Piece> {
     drafts.push(Draft.new(blend, space, start, end, known), is_worse)
   }
 
-  for _ in 0..max_halvings {
+  length = drafts.unordered().sum(draft => draft.colours[0].distance(draft.colours[4]))
+  for halvings in 0..max_halvings {
     some(Draft { start, end, colours: [from, early, between, late, to], error }) =
       drafts.peek() else break
     if not (error > close_enough) { break }
+    if halvings >= usual_halvings and error <= max_error_share * length { break }
 
     middle = (start + end) / 2.0
     drafts.replace_first(Draft.new(blend, space, start, middle, [from, early, between]), is_worse)
