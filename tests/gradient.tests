@@ -105,6 +105,18 @@ test "a colour that's one level from white is no grey" {
     == "#00c0b1"
 }
 
+test "a negative chroma doesn't take a gradient through grey" {
+  start = Oklch(0.7, -0.1, 30)
+  (end, middle) =
+    each((Oklch(0.7, 0.1, 210), [0.7, 0.1, 210.0]), (Oklch(0.5, 0.1, 250), [0.6, 0.1, 230.0]))
+  gradient = Gradient.new([start, end], Oklch.space)
+  expect gradient.at(0.0) == start
+  expect error(gradient.at(0.5), middle) < 1e-9
+
+  in_lch = Gradient.new([Lch<D50>(70, -30, 30), Lch<D50>(70, 30, 210)], Lch<D50>.space)
+  expect error(in_lch.at(0.5), [70.0, 30.0, 210.0]) < 1e-9
+}
+
 test "a gradient doesn't clip what it mixes" {
   expect Gradient.new([red, blue], Oklch.space).at(0.5).green < 0.0
   glare = Gradient.new([black, Rgb<Srgb>(1e30, -1e30, 4)], Rgb<Srgb>.space)
