@@ -161,6 +161,35 @@ test "a chroma of at most 0.0002 of the lightness is mixed as that grey, whereve
   for i in [1, 3] { expect samples[i].distance(exact[i]) < 1e-9 }
 }
 
+// Each half turn that's added to the hue changes the chroma's sign, and leaves the same colour.
+fn check_spellings<C: Colour>(edit rng: random.Rng, white: F64, path: HuePath) {
+  plain = List.filled_by(3, _ => {
+    C.from_coordinates([white * rng.float(), 0.3 * white * rng.float(), 30.0 * F64(rng.below(12))])
+  })
+
+  respelled = plain.map(colour => {
+    [lightness, chroma, hue] = colour.coordinates()
+    half_turns = rng.below(9) - 4
+    sign = if half_turns % 2 == 0 { 1.0 } else { -1.0 }
+    C.from_coordinates([lightness, sign * chroma, hue + 180.0 * F64(half_turns)])
+  })
+
+  for position in [0.1, 0.25, 0.6, 0.99] {
+    expected = Gradient.new(plain, C.space, path).at(position)
+    expect error(Gradient.new(respelled, C.space, path).at(position), expected.coordinates()) < 1e-9
+  }
+}
+
+test "in Oklch and LCh, how a stop is written makes no difference to the mix" (
+  seed: Int,
+  path: HuePath,
+) {
+  var rng = random.new(seed)
+  check_spellings<Oklch>(edit rng, 1.0, path)
+  check_spellings<Lch<D50>>(edit rng, 100.0, path)
+  check_spellings<Lch<D65>>(edit rng, 100.0, path)
+}
+
 test "the path is the shorter one unless it's given" {
   (from, to) = each((350.0, 70.0), (70.0, 350.0))
   colours = [Hsv<Srgb>(from, 1, 1), Hsv<Srgb>(to, 1, 1)]
