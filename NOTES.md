@@ -59,8 +59,7 @@
   the tile that was given.
 - In a gradient, a grey takes the hue of the colour that it's mixed with. An exact white or black
   that's given in the HSL or HSV that it's mixed in keeps the saturation that it was given.
-- A negative chroma is mixed
-  as it's given, and isn't first turned into the opposite hue.
+- A negative saturation in HSL or HSV is mixed as it is, and isn't first turned into the opposite hue.
 - Between opposite hues, `:shorter` increases and `:longer` decreases. Between equal hues, only
   `:longer` makes a full turn. Hues within 1e-6 degrees of equal, or of opposite, count as such. In
   HSL and HSV, that's judged as if a linear channel under 1e-12 of the largest were 0.

@@ -153,7 +153,8 @@ A gradient takes and gives colours of one type, and mixes them in the space that
 | `even_samples(count)` | Gives colours at even steps of `distance` along the path. |
 
 In a space with a hue, a colour whose Oklab chroma is at most 0.0002 of its lightness is mixed as the
-grey of that lightness, so a published white adds no tint. The stops themselves come back exactly.
+grey of that lightness, so a published white adds no tint. In Oklch and LCh, a negative chroma is
+mixed as the positive one at the opposite hue. The stops themselves come back exactly.
 
 For 256 samples between two sRGB colours, the steps of `even_samples` are equal to within 1%, except
 that one is shorter where it cuts a corner of the path.

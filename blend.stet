@@ -20,7 +20,7 @@ const oklch = Space.lch(:oklab)
 
 // The coordinates in `space` that a colour is mixed as.
 internal fn mixing_point(source: Space, space: Space, coordinates: Triple) -> Triple {
-  point = convert(source, space, coordinates)
+  point = space.form.with_positive_chroma(convert(source, space, coordinates))
   if space.form is :rectangular or space.form.is_grey(point) { return point }
 
   [lightness, chroma, _] = convert(source, oklch, coordinates)

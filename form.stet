@@ -44,6 +44,11 @@ internal fn Form.is_grey(self, c: Triple) -> Bool {
   @nearby_grey(rectangular) is not none or @from_rectangular(rectangular)[1] == 0.0
 }
 
+// The same colour, with a negative polar chroma turned into the positive one at the opposite hue.
+internal fn Form.with_positive_chroma(self, c: Triple) -> Triple {
+  if self is :polar and c[1] < 0.0 { [c[0], -c[1], c[2].floor_mod(360.0) + 180.0] } else { c }
+}
+
 // For channels on their way to HSL or HSV, the grey that they're within rounding errors of.
 internal fn Form.nearby_grey(self, channels: Triple) -> Triple? {
   if self is not (:hsl | :hsv) { return none }
