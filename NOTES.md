@@ -2,10 +2,10 @@
 
 ## Open questions about the spec
 1. May an added pixel move a colour by more than twice the pixel's own chroma, in a target with a
-   deep hole in Oklab? I took it that it may. Going to ProPhoto, Oklch (0.97, 0.14, 196.14) moves the
-   imaginary (0.45, 1.02, 196.14) by over four times its chroma, since that colour is eased into the
-   hole and bends out of it. Holding such colours back made edges and lost detail, against rules 9
-   and 12.
+   deep hole in Oklab? I took it that it may. Going to ProPhoto, Oklch (0.97, 0.14, 196.14) moves
+   the imaginary (0.45, 1.02, 196.14) by over four times its chroma, since that colour is eased into
+   the hole and bends out of it. Holding such colours back made edges and lost detail, against rules
+   9 and 12.
 
 ## Rules that must always hold
 1. I can't pass one kind of colour where another is expected, such as gamma-encoded for linear.
@@ -59,7 +59,8 @@
   the tile that was given.
 - In a gradient, a grey takes the hue of the colour that it's mixed with. An exact white or black
   that's given in the HSL or HSV that it's mixed in keeps the saturation that it was given.
-- A negative saturation in HSL or HSV is mixed as it is, and isn't first turned into the opposite hue.
+- A negative saturation in HSL or HSV is mixed as it is, and isn't first turned into the opposite
+  hue.
 - Between opposite hues, `:shorter` increases and `:longer` decreases. Between equal hues, only
   `:longer` makes a full turn. Hues within 1e-6 degrees of equal, or of opposite, count as such. In
   HSL and HSV, that's judged as if a linear channel under 1e-12 of the largest were 0.

@@ -120,10 +120,11 @@ Lightness, chroma, hue and distance here are Oklab's.
   A measurement for another target fails with `DifferentTargets`.
 
 From Display P3 or Adobe RGB to sRGB, more chroma comes out as more at the same lightness and hue,
-up to that limit, and no colour gains chroma. slow/survey.stet found that for Rec. 2020 and ProPhoto too, and that no
-muted pixel moved. These are its worst figures over every 8-bit pixel going to sRGB, before
-rounding. The first of each pair is for a photo of them all. The second is the worst for the same
-pixels given an empty photo's measurement, or one of twelve that change sharply with hue.
+up to that limit, and no colour gains chroma. slow/survey.stet found that for Rec. 2020 and ProPhoto
+too, and that no muted pixel moved. These are its worst figures over every 8-bit pixel going to
+sRGB, before rounding. The first of each pair is for a photo of them all. The second is the worst
+for the same pixels given an empty photo's measurement, or one of twelve that change sharply with
+hue.
 
 | From | Lightness moves | Hue bends, where chroma above 0.02 is left | Pixels one level apart get further apart by |
 |-|-|-|-|
@@ -133,13 +134,16 @@ pixels given an empty photo's measurement, or one of twelve that change sharply 
 | Rec. 2020 | 0.0017, 0.0031 | 1.0°, 1.7° | 0.026, 0.045 |
 | ProPhoto | 0.0020, 0.0031 | 1.1°, 1.7° | 0.033, 0.054 |
 
+The figures for hue and lightness are promised for sRGB alone. Going to Rec. 2020, ProPhoto's 8-bit
+pixels move by up to 0.038 in lightness, and bend by up to 21° in hue, as (23, 33, 121) does.
+
 In sRGB, lightness and hue only move near blue, apart from what becomes white or black. A target of
 your own with imaginary primaries can hold an imaginary colour that's as dark as black or as light
 as white, as ACES2065-1 holds its blue. That colour is only converted, while its neighbour just
 outside becomes black or white, so there can be an edge between the two. No built-in target has one.
 
-In bench/photo.stet, 12 million 8-bit Display P3 pixels took about 10 seconds on one core if they
-were mostly muted, and 22 if they were random colours. That includes measuring them.
+In bench/photo.stet, 12 million 8-bit Display P3 pixels took about 11 seconds on one core if they
+were mostly muted, and 26 if they were random colours. That includes measuring them.
 
 ## Gradients
 A gradient takes and gives colours of one type, and mixes them in the space that you choose.
@@ -152,9 +156,9 @@ A gradient takes and gives colours of one type, and mixes them in the space that
 | `samples(count)` | Gives colours at evenly spaced positions. |
 | `even_samples(count)` | Gives colours at even steps of `distance` along the path. |
 
-In a space with a hue, a colour whose Oklab chroma is at most 0.0002 of its lightness is mixed as the
-grey of that lightness, so a published white adds no tint. In Oklch and LCh, a negative chroma is
-mixed as the positive one at the opposite hue. The stops themselves come back exactly.
+In a space with a hue, a colour whose Oklab chroma is at most 0.0002 of its lightness is mixed as
+the grey of that lightness, so a published white adds no tint. In Oklch and LCh, a negative chroma
+is mixed as the positive one at the opposite hue. The stops themselves come back exactly.
 
 For 256 samples between two sRGB colours, the steps of `even_samples` are equal to within 1%, except
 that one is shorter where it cuts a corner of the path.
@@ -164,12 +168,12 @@ sample before you show it. `fit` could put an edge in the scale, as it does from
 
 - Every colour lands inside. A sample that's already inside is only converted.
 - The others give up chroma, so they're no longer quite evenly spaced, and they may bend as a
-  photo's pixels do. In sRGB that's at most 0.005 in lightness and 4° in hue, apart from what becomes
-  white or black.
+  photo's pixels do. In sRGB that's at most 0.005 in lightness and 4° in hue, apart from what
+  becomes white or black.
 - Between two sRGB colours through Oklab, bringing 256 even samples into sRGB lengthens no step by
-  more than 0.01. A search found the same between the colours of Display P3, Adobe RGB and Rec. 2020,
-  each in its own gamut. From ProPhoto's imaginary blues, a scale in ProPhoto has no break, but can
-  be so steep that a step gets longer by about 0.4.
+  more than 0.01. A search found the same between the colours of Display P3, Adobe RGB and Rec.
+  2020, each in its own gamut. From ProPhoto's imaginary blues, a scale in ProPhoto has no break,
+  but can be so steep that a step gets longer by about 0.4.
 
 ## Your own spaces
 ```stet
@@ -197,11 +201,11 @@ fn main() {
 }
 ```
 
-`to_space`, `fit_profile` and `fit_profile_smoothly` go the other way. A curve with a straight toe is written as
-`Transfer.new(2.4, offset: 0.055, threshold: 0.04045)`, where the threshold is an encoded value, and
-the toe's slope follows from those. Curves such as PQ and HLG don't have this form. A white point is
-declared as `Lamp is Illuminant { white = White.new(x, y) }`. A definition that makes no usable
-space stops the build, or fails if it's made at run time.
+`to_space`, `fit_profile` and `fit_profile_smoothly` go the other way. A curve with a straight toe
+is written as `Transfer.new(2.4, offset: 0.055, threshold: 0.04045)`, where the threshold is an
+encoded value, and the toe's slope follows from those. Curves such as PQ and HLG don't have this
+form. A white point is declared as `Lamp is Illuminant { white = White.new(x, y) }`. A definition
+that makes no usable space stops the build, or fails if it's made at run time.
 
 ## Tolerances
 | There and back through any type | Comes back within |
@@ -219,12 +223,12 @@ space stops the build, or fails if it's made at run time.
   coordinates only to 1e-4. The figures for hue and lightness don't cover those.
 
 ## What's proved
-The proofs about mapping, photos and stops take a conversion's answer as given. That it's the right
-answer is only tested, and so is that a hue comes out from 0 to 360.
+The proofs about mapping, scales, photos and stops take a conversion's answer as given. That it's
+the right answer is only tested, and so is that a hue comes out from 0 to 360.
 
-The rules for `fit_profile`, mapping twice, photos and a gradient's ends are proved for any colour
-type and profile, including yours. The others for `fit`, `is_inside`, stops and 8-bit pixels are
-proved for some sRGB and Display P3 types, though every type runs the same code.
+The rules for `fit_profile`, mapping twice, scales, photos and a gradient's ends are proved for any
+colour type and profile, including yours. The others for `fit`, `is_inside`, stops and 8-bit pixels
+are proved for some sRGB and Display P3 types, though every type runs the same code.
 
 - **Mapping,** by `fit` or `fit_profile`:
   - Every channel of the answer is from 0 to 1. A colour that converts to such channels gets exactly
@@ -233,6 +237,9 @@ proved for some sRGB and Display P3 types, though every type runs the same code.
     only has its stray channels set to 0 or 1.
   - Any other colour becomes white if its lightness is white's or more, and black if it's 0 or less.
     Mapping it fails exactly when it isn't finite in the perceptual space.
+- **Scales,** by `fit_smoothly` or `fit_profile_smoothly`: every channel of the answer is from 0 to
+  1, and a sample that's inside is only converted. `fit_profile_smoothly` fails exactly when
+  `fit_profile` does. That a scale has no edge is only tested.
 - **Photos,** by `prepare_profile`. The first rule is proved for `prepare` too. Otherwise, that the
   other `prepare` calls agree with it is only tested.
   - There's an answer for each pixel, and its channels are from 0 to 1, whatever the measurement.
@@ -247,6 +254,9 @@ proved for some sRGB and Display P3 types, though every type runs the same code.
   - A measurement, alone or combined, records at each pixel's hue at least the room that the pixel
     asks for. Finding that amount, and easing colours to make room for it, are only tested. So
     detail, smoothness, hue and lightness aren't proved.
+  - A photo's `reach` is above 0 if a pixel is outside, between black and white, and not a grey.
+    It's never less than the chroma that such a pixel loses when it's prepared alone. That it's no
+    more than the greatest loss is only tested.
   - A pixel that's outside, and as light as white or as dark as black, becomes that, and adds
     nothing to the measurement.
   - With one measurement, equal pixels get equal answers in any position or tile. Two tiles'
@@ -270,6 +280,8 @@ proved for some sRGB and Display P3 types, though every type runs the same code.
 | The tolerances, and that white and grey stay so | In the built-in spaces, and in random profiles, some at the limits of what's accepted |
 | The search in `fit` keeps hue, lightness and the most chroma | Against a plain scan of chromas. The proof that its answer is inside rests on a final limit to 0 to 1, so only this shows that the limit trims no more than rounding errors |
 | A photo's detail, lightness, hue and smoothness, that a colour gives way no more than the pixels near it need, that every muted colour is left alone, and that barely outside barely changes | On generated photos, some in random profiles, and on every 8-bit pixel by slow/survey.stet, which is run by hand. As with `fit`, the proof that a photo is inside rests on a final limit to 0 to 1, so only these show how little that changes |
+| How far an added pixel moves the others, and the exact `reach` | On generated photos, some in random profiles |
+| A scale's steps, and how far its samples bend | On generated scales, some in random profiles, and on those that a search found to be worst |
 | Reading and rounding a photo's levels | Against the calls for one pixel |
 | The colours between a gradient's ends | Against a plain model, for every hue path and kind of space. `even_samples` is tested by measuring its steps, and samples on hard edges in random units |
 | Which whites, primaries and curves are accepted, and what counts as a grey or as equal hues | From just inside and just outside each limit |

@@ -1,6 +1,7 @@
-// Prepares every 8-bit pixel of each wide space for sRGB, and prints README.md's worst figures. It
-// fails if Display P3 or Adobe RGB breaks a rule. Run it by `stet build slow/survey.stet -o
-// tmp/survey && tmp/survey`, which takes about twenty minutes on four cores.
+// Prepares every 8-bit pixel of each wide space for sRGB, and of ProPhoto for Rec. 2020, and prints
+// README.md's worst figures. It fails if Display P3 or Adobe RGB breaks a rule. Run it by `stet
+// build slow/survey.stet -o tmp/survey && tmp/survey`, which takes about twenty minutes on four
+// cores.
 
 import colourspace {
   AdobeRgb, Colour, DisplayP3, Measurement, Oklab, Oklch, Photo, ProPhoto, Rec2020, Rgb, RgbSpace,
@@ -20,22 +21,20 @@ fn main() -> u8 {
   keeps_rules = [survey<DisplayP3>("Display P3"), survey<AdobeRgb>("Adobe RGB")]
   _ = survey<Rec2020>("Rec. 2020")
   _ = survey<ProPhoto>("ProPhoto")
+  wide =
+    parallel.map(whole_and_empty<ProPhoto, Rec2020>(), given => worst_of<ProPhoto, Rec2020>(given))
+  Console.print("ProPhoto to Rec. 2020: {worst_among(wide)}")
   if keeps_rules.has(false) { 1 } else { 0 }
 }
 
 fn survey<S: RgbSpace>(name: Str) -> Bool {
-  unmeasured = Photo(List<Oklab>()).measure(Srgb.profile)
-  var whole = unmeasured
-  for red in 0..256 {
-    whole = whole.combined(Photo(plane<S>(red)).measure(Srgb.profile))
-  }
-
+  [whole, unmeasured] = whole_and_empty<S, Srgb>()
   flat = flat_steps<S>(whole)
   Console.print("{name}: reach {whole.reach.to_fixed(3)}, {flat} steps of chroma lose their order")
 
   var keeps_rules = flat == 0
   uneven = List.filled_by(12, turn => five_far_hues(6.0 * F64(turn)))
-  worsts = parallel.map([whole, unmeasured] + uneven, measurement => worst_of<S>(measurement))
+  worsts = parallel.map([whole, unmeasured] + uneven, measurement => worst_of<S, Srgb>(measurement))
   for (label, worst) in [
     ("its own", worsts[0]),
     ("an empty photo's", worsts[1]),
@@ -51,6 +50,17 @@ fn survey<S: RgbSpace>(name: Str) -> Bool {
   }
 
   keeps_rules
+}
+
+// The measurements of a photo with every pixel, and of one with none.
+fn whole_and_empty<S: RgbSpace, Target: RgbSpace>() -> [Measurement; 2] {
+  empty = Photo(List<Oklab>()).measure(Target.profile)
+  var whole = empty
+  for red in 0..256 {
+    whole = whole.combined(Photo(plane<S>(red)).measure(Target.profile))
+  }
+
+  [whole, empty]
 }
 
 // A measurement that changes sharply with hue, since its pixels ask for all the room that they may.
@@ -79,14 +89,14 @@ fn plane<S: RgbSpace>(red: Int) -> List<Rgb<S>> {
   List.filled_by(65536, n => Rgb<S>.from_8_bit([u8(red), u8(n / 256), u8(n % 256)]))
 }
 
-fn worst_of<S: RgbSpace>(measurement: Measurement) -> Worst {
+fn worst_of<S: RgbSpace, Target: RgbSpace>(measurement: Measurement) -> Worst {
   var worst = Worst {}, last_plane = List<(Oklab, Oklab)>()
   for red in 0..256 {
     colours = plane<S>(red)
-    prepared = Photo(colours).prepare<Srgb>(measurement)
+    prepared = Photo(colours).prepare<Target>(measurement)
     pairs = List.filled_by(65536, n => (colours[n].to<Oklab>(), prepared[n].to<Oklab>()))
     for n, pair in pairs {
-      worst.note_pixel(pair.0.to<Oklch>(), pair.1.to<Oklch>())
+      worst.note_pixel<Target>(pair.0.to<Oklch>(), pair.1.to<Oklch>())
       if n % 256 > 0 { worst.note_step(pair, pairs[n - 1]) }
       if n >= 256 { worst.note_step(pair, pairs[n - 256]) }
       if red > 0 { worst.note_step(pair, last_plane[n]) }
@@ -98,7 +108,7 @@ fn worst_of<S: RgbSpace>(measurement: Measurement) -> Worst {
   worst
 }
 
-fn Worst.note_pixel(edit self, before: Oklch, after: Oklch) {
+fn Worst.note_pixel<Target: RgbSpace>(edit self, before: Oklch, after: Oklch) {
   if not (0.0 < before.lightness < 1.0) { return }
   @lightness = max(@lightness, (after.lightness - before.lightness).abs())
   @chroma_gain = max(@chroma_gain, after.chroma - before.chroma)
@@ -107,14 +117,14 @@ fn Worst.note_pixel(edit self, before: Oklch, after: Oklch) {
   }
 
   moved = after.distance(before)
-  if moved > 1e-12 and before.chroma <= most_chroma(before) / 2.0 {
+  if moved > 1e-12 and before.chroma <= most_chroma<Target>(before) / 2.0 {
     @muted_move = max(@muted_move, moved)
   }
 }
 
-// The most that sRGB can show at this colour's lightness and hue.
-fn most_chroma(colour: Oklch) -> F64 {
-  Oklch { ..colour, chroma: 1.0 }.fit<Srgb>().to<Oklch>().chroma
+// The most that the target can show at this colour's lightness and hue.
+fn most_chroma<Target: RgbSpace>(colour: Oklch) -> F64 {
+  Oklch { ..colour, chroma: 1.0 }.fit<Target>().to<Oklch>().chroma
 }
 
 fn Worst.note_step(edit self, pair: (Oklab, Oklab), neighbour: (Oklab, Oklab)) {
@@ -133,7 +143,7 @@ fn flat_steps<S: RgbSpace>(measurement: Measurement) -> Int {
         continue
       }
 
-      far = min(end.chroma, 4.0 * most_chroma(end))
+      far = min(end.chroma, 4.0 * most_chroma<Srgb>(end))
       ray = List.filled_by(51, i => Oklch { ..end, chroma: far * F64(i) / 50.0 })
       for given in [none, some(measurement)] {
         chromas = Photo(ray).prepare<Srgb>(given).map(prepared => prepared.to<Oklch>().chroma)
