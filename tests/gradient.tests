@@ -237,6 +237,19 @@ test "even samples have no long step, wherever on the path a cone goes dark" (se
   expect longest_step(Gradient.new([from, to], LinearRgb<Srgb>.space).even_samples(256)) < 1.01
 }
 
+test "the step from an end that's mixed as a grey isn't a long one" (seed: Int, path: HuePath) {
+  var rng = random.new(seed)
+  lightness = between(edit rng, 0.1, 0.99)
+  near_grey =
+    Oklch(lightness, 0.0002 * lightness * rng.float(), 360.0 * rng.float()).to<Rgb<Srgb>>()
+  other = Rgb<Srgb>(rng.float(), rng.float(), rng.float())
+  ends = each([near_grey, other], [other, near_grey])
+  steps = sorted_steps(Gradient.new(ends, spaces[rng.below(spaces.size)], path).even_samples(256))
+
+  // In a very short gradient, the end is more than a step from its grey.
+  expect steps[254] < 1.01 * max(steps[127], near_grey.to<Oklch>().chroma)
+}
+
 // Channels in quarters make black, white, greys and the gamut's edges common. A path has at most
 // seven corners, which are HSL's six primary and secondary hues and its lightness of one half.
 test "any path's even samples are within 1% of even, but for those that cut a corner" (
