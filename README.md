@@ -161,7 +161,8 @@ the grey of that lightness, so a published white adds no tint. In Oklch and LCh,
 is mixed as the positive one at the opposite hue. The stops themselves come back exactly.
 
 For 256 samples between two sRGB colours, the steps of `even_samples` are equal to within 1%, except
-that one is shorter where it cuts a corner of the path.
+that one is shorter where it cuts a corner of the path. An end that's mixed as a grey can also be
+more than a step from that grey, in a gradient that's under 0.05 long.
 
 A path may leave the gamut between two colours that are inside, so call `fit_smoothly<S>()` on each
 sample before you show it. `fit` could put an edge in the scale, as it does from blue to white.

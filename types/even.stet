@@ -22,12 +22,23 @@ pub fn Gradient.even_samples(self, count: Size) -> List<C> fails NotFinite {
   if not total.is_finite() { fail NotFinite {} }
   if total == 0.0 { return @samples(count) }
 
+  // An end that's mixed as a grey is a little off the path, which takes up some of its step.
+  step = 1.0 / F64(count - 1)
+  before = (@gap_to_path(@first().colour) / total).min_ignoring_nan(step)
+  after = (@gap_to_path(@last().colour) / total).min_ignoring_nan(step)
+
   // This doesn't go by positions, since two stops may be too close to have any between them.
   @spread(count, share => {
-    (at, fraction) = locate(lengths, share)
+    (at, fraction) = locate(lengths, share * (before + 1.0 + after) - before)
     (index, piece) = pieces[at]
     @colour_in(index, piece.start + fraction * (piece.end - piece.start))
   })
+}
+
+// The distance from a stop's colour to the one that it's mixed as.
+fn Gradient.gap_to_path(self, colour: C) -> F64 {
+  mixed = Oklab.from_space(@space, mixing_point(C.space, @space, colour.coordinates()))
+  mixed.distance(Oklab.from_space(@space, colour.to_space(@space)))
 }
 
 // A blend is measured in straight pieces. They start out equal, and then the one that's furthest
