@@ -50,8 +50,8 @@
   the chroma that it comes out with. Colours within that much of the edge are eased inward, unless
   they're muted.
 - The room that a pixel asks for fades with the gap in hue, and is gone by 42 degrees, however far
-  outside the pixel is. Its lightness makes no difference to which colours give way. Pixels don't
-  add up: a hue gives way by the most that any of them asks for.
+  outside the pixel is. Colours of every lightness give way to it. Pixels don't add up: a hue gives
+  way by the most that any of them asks for.
 - If an odd gamut has a hole among its muted colours, one in the hole is still brought inside.
 - A measurement is for one target's primaries and white, whatever its curve. Combining it with
   another target's, or applying it to another target, fails.

@@ -113,7 +113,7 @@ Lightness, chroma, hue and distance here are Oklab's.
   exception is a colour that bends in a deep hole of the gamut. Among the built-in targets, that's
   only so of a few imaginary blues in ProPhoto.
 - A colour with over four times the chroma that the target can show at its lightness and hue may
-  lose detail.
+  lose detail. So may one that bends in such a hole, in a gamut of your own.
 - Tiles with their combined measurement come out exactly as the whole photo would. A colour that's
   further out than those measured at its hue lands inside with no edge, but may lose detail.
 - NaN, infinity and overflow fail with `PixelNotFinite`, which has the first such pixel's position.
@@ -172,9 +172,9 @@ sample before you show it. `fit` could put an edge in the scale, as it does from
   photo's pixels do. In sRGB that's at most 0.005 in lightness and 4° in hue, apart from what
   becomes white or black.
 - Between two sRGB colours through Oklab, bringing 256 even samples into sRGB lengthens no step by
-  more than 0.01. A search found the same between the colours of Display P3, Adobe RGB and Rec.
-  2020, each in its own gamut. From ProPhoto's imaginary blues, a scale in ProPhoto has no break,
-  but can be so steep that a step gets longer by about 0.4.
+  more than 0.01. A search found the same between the colours of Display P3, Adobe RGB and
+  Rec. 2020, each in its own gamut. From ProPhoto's imaginary blues, a scale in ProPhoto has no
+  break, but can be so steep that a step gets longer by about 0.4.
 
 ## Your own spaces
 ```stet
