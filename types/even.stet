@@ -11,6 +11,8 @@ pub fn Gradient.even_samples(self, count: Size) -> List<C> fails NotFinite {
   // Each piece is kept with its blend's index, and the lengths are those up to each piece's end.
   var pieces = List<(Int, Piece)>(), lengths: List<F64> = [0.0], total = 0.0
   for index, blend in @blends {
+    invariant every kept in pieces { 0 <= kept.0 < @blends.size }
+
     if @stops[index].position == @stops[index + 1].position { continue }
     for piece in straight_pieces(blend, @space) {
       total += piece.length
