@@ -2,10 +2,11 @@
 
 ## Open questions about the spec
 1. May an added pixel move a colour by more than twice the pixel's own chroma, in a target with a
-   deep hole in Oklab? I took it that it may. Going to ProPhoto, Oklch (0.97, 0.14, 196.14) moves
-   the imaginary (0.45, 1.02, 196.14) by over four times its chroma, since that colour is eased into
-   the hole and bends out of it. Holding such colours back made edges and lost detail, against rules
-   9 and 12.
+   deep hole in Oklab? I took it that it may. Going to ProPhoto, a few imaginary blues are eased
+   into the hole and bend out of it, where Oklab is so steep that one 8-bit level is a long way.
+   Oklch (0.997, 0.5, 190) comes out with a chroma of 0.0066, and turns (0, 102, 255) into
+   (0, 102, 254), a move of 0.26. Holding such colours back made edges and lost detail, against
+   rules 9 and 12.
 
 ## Rules that must always hold
 1. I can't pass one kind of colour where another is expected, such as gamma-encoded for linear.

@@ -1,7 +1,8 @@
 // A pixel that comes out nearly black or white barely changes the rest of a photo.
 
 import colourspace {
-  AdobeRgb, Colour, DisplayP3, LinearRgb, Oklch, Photo, ProPhoto, Profile, Rec2020, RgbSpace, Srgb,
+  AdobeRgb, Colour, DisplayP3, LinearRgb, Oklch, Photo, ProPhoto, Profile, Rec2020, Rgb, RgbSpace,
+  Srgb,
 }
 import random
 import ./helpers { any_target, between, in_oklch, most_chroma, srgb }
@@ -68,4 +69,16 @@ test "beside ProPhoto's hole, imaginary blues that give way keep their order" {
   colours = [Oklch(0.97, 0.14, 196.14), Oklch(0.45, 1.02, 196.14), Oklch(0.45, 1.0214, 196.14)]
   chromas = Photo(colours).prepare<ProPhoto>().map(colour => colour.to<Oklch>().chroma)
   expect chromas[1] < chromas[2] < 1.02
+}
+
+// Oklab is so steep there that one level can be a move of 0.26.
+test "a blue that a nearly white pixel moves past the limit changes by one level at most" {
+  highlight = Photo([Oklch(0.997, 0.5, each(190.0, 200.0, 220.0))])
+  limit = 2.0 * highlight.prepare<ProPhoto>()[0].to<Oklch>().chroma
+  blues: List<[u8; 3]> = List.filled_by(256 * 16, n => [0, u8(n / 16), u8(17 * (n % 16))])
+  photo = Photo.from_8_bit(ProPhoto.profile, blues)
+  for i, colour in photo.prepare<ProPhoto>(highlight.measure(ProPhoto.profile)) {
+    if colour.distance(Rgb<ProPhoto>.from_8_bit(blues[i])) <= limit { continue }
+    for c, level in colour.to_8_bit() { expect (Int(level) - Int(blues[i][c])).abs() <= 1 }
+  }
 }
