@@ -36,7 +36,7 @@ fn any_colour(edit rng: random.Rng, target: Profile, near: F64) -> Oklch {
   Oklch(lightness, share * most_chroma(target, lightness, hue), hue)
 }
 
-// Other gamuts may have a deep hole, beside which a colour can move further. NOTES.md says why.
+// Other gamuts may have a deep hole, beside which a colour can move further, as NOTES.md allows.
 const displays = [Srgb.profile, DisplayP3.profile, AdobeRgb.profile, Rec2020.profile]
 
 fn is_bent(colour: Oklch, answer: Oklch) -> Bool {
