@@ -27,6 +27,18 @@ test "a highlight that's nearly as light as white doesn't dull a red" {
   expect Photo(next_frame).prepare<Srgb>()[0] == srgb("#ff0000")
 }
 
+// The trim leaves this shadow far less chroma than the gamut has at its lightness and hue. So it's
+// what the shadow keeps that limits how far it moves the other colour.
+test "a shadow that keeps little chroma moves a light colour by less than twice that" {
+  (shadow, light) = (Oklch(0.05, 0.5, 186), Oklch(0.85, 0.436, 186))
+  kept = Photo([shadow]).prepare<ProPhoto>()[0].to<Oklch>().chroma
+  expect kept.to_fixed(4) == "0.0309" and light.is_inside<ProPhoto>()
+
+  moved = Photo([shadow, light]).prepare<ProPhoto>()[1]
+  expect moved.to<Oklch>().chroma.to_fixed(4) == "0.3848"
+  expect moved.distance(light).to_fixed(4) == "0.0512" and moved.distance(light) < 2.0 * kept
+}
+
 // A colour near this hue, from muted to far outside. Most are very dark or very light.
 fn any_colour(edit rng: random.Rng, target: Profile, near: F64) -> Oklch {
   gap = 10.0.pow(between(edit rng, -5.0, 0.0))

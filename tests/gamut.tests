@@ -1,6 +1,6 @@
 import colourspace {
   AdobeRgb, Colour, D50, D65, DisplayP3, Hsl, Illuminant, Lch, LinearRgb, NotFinite, Oklch,
-  Perceptual, ProPhoto, Rec2020, Rgb, RgbSpace, Srgb,
+  Perceptual, Photo, ProPhoto, Rec2020, Rgb, RgbSpace, Srgb,
 }
 import random
 import ./helpers { Aces, Tungsten, between, error, hue_gap }
@@ -73,6 +73,24 @@ test "the dents cost what README.md says" {
   saved = Rgb<ProPhoto>.from_16_bit(Rgb<Srgb>(0, 0, 1).to<Rgb<ProPhoto>>().to_16_bit())
   expect Srgb.to_hex(saved.fit<Srgb>()) == "#0031e5"
   expect Srgb.to_hex(Rgb<DisplayP3>(1, 1, 0).fit<Srgb>(:cielab(D50.white))) == "#fff9c6"
+}
+
+// The colour in sRGB by `fit`, by `fit_smoothly`, and as a photo of one pixel.
+fn three_ways<C: Colour>(colour: C) -> List<Text> {
+  [colour.fit<Srgb>(), colour.fit_smoothly<Srgb>(), Photo([colour]).prepare<Srgb>()[0]].map(
+    answer => Srgb.to_hex(answer)
+  )
+}
+
+test "Display P3's blue comes out differently as one colour, in a scale and in a photo" {
+  expect three_ways(Rgb<DisplayP3>(0, 0, 1)) == ["#0033ef", "#0023fd", "#0024fc"]
+}
+
+test "ProPhoto's imaginary blue is a dark teal, whichever way it's brought in" {
+  blue = Rgb<ProPhoto>(0, 0, 1)
+  Oklch { lightness, hue, .. } = blue.to<Oklch>()
+  expect lightness.to_fixed(3) == "0.217" and hue.to_fixed(1) == "197.6"
+  expect three_ways(blue) == ["#001f20", "#001f20", "#001f20"]
 }
 
 test "a colour that's inside is unchanged" (pixel: [u16; 3]) {

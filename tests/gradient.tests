@@ -87,6 +87,17 @@ test "HSL's white counts as a grey at any saturation" {
   expect gradient.at(0.5) == Hsl(240, 1, 0.75)
 }
 
+test "HSV's black keeps the saturation that it's given" {
+  (given, halfway) = each((1.0, 1.0), (0.0, 0.5))
+  gradient = Gradient.new([Hsv<Srgb>(0, given, 0), Hsv<Srgb>(240, 1, 1)], Hsv<Srgb>.space)
+  expect gradient.at(0.5) == Hsv(240, halfway, 0.5)
+}
+
+test "a negative saturation is mixed as it's given" {
+  gradient = Gradient.new([Hsl<Srgb>(30, -0.5, 0.5), Hsl<Srgb>(90, 0.5, 0.5)], Hsl<Srgb>.space)
+  expect gradient.at(0.25) == Hsl(45, -0.25, 0.5)
+}
+
 fn check_light_blue<C: Colour>(published: C) {
   for (space, middle) in [(Oklch.space, "#79a4ff"), (Hsl<Srgb>.space, "#9f9fdf")] {
     gradient = Gradient.new([published, blue.to<C>()], space)
@@ -182,6 +193,13 @@ test "even samples are within 1% of even, in any space and even from black" {
       expect unevenness(samples) < 1.01
     }
   }
+}
+
+test "asked for 0, 1 or 2 even samples, a gradient gives nothing, its first colour or its ends" {
+  gradient = Gradient.new([blue, white], Oklab.space)
+  expect gradient.even_samples(0).is_empty()
+  expect gradient.even_samples(1) == [blue]
+  expect gradient.even_samples(2) == [blue, white]
 }
 
 // The longest step between neighbours, as a multiple of the middling one. The shortest says little,

@@ -1,9 +1,10 @@
 // The cases that preparing a photo was asked to meet, and some odd input.
 
 import colourspace {
-  Colour, DifferentTargets, DisplayP3, Oklab, Oklch, Photo, PixelNotFinite, ProPhoto, Profile, Rgb,
-  RgbSpace, Space, Srgb,
+  Colour, D50, DifferentTargets, DisplayP3, Illuminant, Oklab, Oklch, Photo, PixelNotFinite,
+  ProPhoto, Profile, Rgb, RgbSpace, Space, Srgb, Transfer,
 }
+import ./helpers { most_chroma }
 
 const blue_ramp: List<[u8; 3]> = List.filled_by(256, level => [0, 0, u8.wrap(level)])
 
@@ -42,6 +43,15 @@ test "a petal keeps its detail, where mapping one colour at a time makes it flat
   chromas = prepared.map(colour => colour.to<Oklch>().chroma)
   expect every i in 1..64 { chromas[i] > chromas[i - 1] }
   expect Set.of(hex(prepared)).size >= 20
+}
+
+test "detail ends at four times the chroma that the target can show" {
+  expect most_chroma(Srgb.profile, 0.6, 29.0).to_fixed(4) == "0.2460"
+
+  photo = Photo([0.25, 0.5, 0.9, 1.0, 2.0].map(chroma => Oklch(0.6, chroma, 29)))
+  expect photo.prepare<Srgb>().map(colour => colour.to<Oklch>().chroma.to_fixed(4))
+    == ["0.1904", "0.2270", "0.2441", "0.2460", "0.2460"]
+  expect photo.measure(Srgb.profile).reach.to_fixed(4) == "1.7540"
 }
 
 test "skin, grey and white are only converted beside strong colours, and again changes nothing" {
@@ -180,4 +190,16 @@ test "a measurement is only for its own target's gamut" {
   expect for_srgb.combined(for_p3) fails DifferentTargets {}
   expect photo.prepare<Srgb>(for_p3) fails DifferentTargets {}
   expect photo.prepare_8_bit(as_from_a_file(Srgb.profile), for_srgb) succeeds
+}
+
+test "a measurement suits a target with another curve, but not one with another white" {
+  pixels: List<[u8; 3]> = [[255, 0, 0], [240, 30, 20]]
+  photo = Photo.from_8_bit(DisplayP3.profile, pixels)
+  measurement = photo.measure(Srgb.profile)
+
+  other_curve = Profile.new(Srgb.profile.primaries, Srgb.profile.white, Transfer.new(1.8))
+  expect photo.prepare_8_bit(other_curve, measurement) == [[255, 39, 30], [248, 24, 19]]
+
+  other_white = Profile.new(Srgb.profile.primaries, D50.white, Srgb.profile.transfer)
+  expect photo.prepare_8_bit(other_white, measurement) fails DifferentTargets {}
 }

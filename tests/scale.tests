@@ -1,6 +1,6 @@
 // README.md's recipe for a chart's scale.
 
-import colourspace { Colour, Gradient, HuePath, Oklab, Oklch, Profile, Rgb, Space, Srgb }
+import colourspace { Colour, Gradient, HuePath, NotFinite, Oklab, Oklch, Profile, Rgb, Space, Srgb }
 import random
 import ./helpers { any_channel, any_target, between, built_in, hue_gap, srgb }
 
@@ -24,6 +24,18 @@ test "a scale to or from pure blue has no edge" {
   expect scale.first() == srgb(from) and scale.last() == srgb(to)
   expect scale.all(colour => colour.is_inside<Srgb>())
   for i in 1..256 { expect scale[i].distance(scale[i - 1]) <= longest }
+}
+
+test "a scale of nine from blue to white has these colours" {
+  samples = Gradient.new([srgb("#0000ff"), srgb("#ffffff")], Oklab.space).even_samples(9)
+  expect shown(samples).map(colour => Srgb.to_hex(colour)).join(" ")
+    == "#0000ff #0f4cff #346fff #578bff #79a4ff #9abbff #bcd2ff #dde9ff #ffffff"
+}
+
+test "a sample that's too light is white, one that's too dark is black, and NaN is refused" {
+  expect Oklch(1, 0.2, 40).fit_smoothly<Srgb>() == Rgb(1, 1, 1)
+  expect Oklch(-0.1, 0.2, 40).fit_smoothly<Srgb>() == Rgb(0, 0, 0)
+  expect Oklch(0.5, F64.nan(), 0).fit_smoothly<Srgb>() fails NotFinite {}
 }
 
 test "mapping one sample as a colour still holds its hue exactly" {
