@@ -68,8 +68,8 @@ internal fn Easing.excess(self, from: Space, coordinates: Triple) -> Excess? fai
 
   // Alone, a colour has no more room than it asks for.
   claim if succeeds and is_outside(@target, from, coordinates) and Tint.of(held) is not none {
-    result is some(excess) and every reach: F64, channels: Triple {
-      if 0.0 <= reach <= excess.room and @is_answer(channels, reach, from, coordinates) {
+    result is some(excess) and every room: F64, channels: Triple {
+      if 0.0 <= room <= excess.room and @is_answer(channels, room, from, coordinates) {
         not (chroma_lost(held, @target, channels) > excess.loss)
       }
     }
@@ -93,8 +93,8 @@ internal fn Easing.excess(self, from: Space, coordinates: Triple) -> Excess? fai
   most_room = min(max_room_per_rim * rim, max_room_per_kept * kept)
   room = min(tint.chroma - rim, most_room).max_ignoring_nan(0.0)
   prove room == 0.0 or room <= tint.chroma - rim
-  prove every reach: F64, channels: Triple {
-    if 0.0 <= reach <= room and @is_answer(channels, reach, from, coordinates) {
+  prove every given_room: F64, channels: Triple {
+    if 0.0 <= given_room <= room and @is_answer(channels, given_room, from, coordinates) {
       identical(channels, alone)
     }
   }
@@ -107,14 +107,14 @@ internal fn Easing.apply(self, measurement: Measurement, from: Space, coordinate
     fails NotFinite {
   spec plain = convert(from, Space.rgb(@target), coordinates)
   spec held = convert(from, oklab, coordinates)
-  spec reach = measurement.reach_at(hue_of(held))
+  spec room = measurement.room_at(hue_of(held))
   spec is_muted =
     is_showable(convert(oklab, Space.linear_rgb(@target), [held[0], 2.0 * held[1], 2.0 * held[2]]))
 
   claim fails == is_bad(@target, from, coordinates)
   claim if succeeds { is_in_cube(result) }
   claim if not is_outside(@target, from, coordinates)
-      and (measurement.reach == 0.0 or reach == 0.0 or is_muted) {
+      and (measurement.reach == 0.0 or room == 0.0 or is_muted) {
     succeeds and is_trimmed(result, plain)
   }
 
@@ -122,7 +122,7 @@ internal fn Easing.apply(self, measurement: Measurement, from: Space, coordinate
     meets_white_and_black(result, held[0], :oklab)
   }
 
-  claim if succeeds { @is_answer(result, reach, from, coordinates) }
+  claim if succeeds { @is_answer(result, room, from, coordinates) }
 
   if measurement.reach == 0.0 and @is_inside(from, coordinates) {
     return @converted(from, coordinates)
@@ -134,14 +134,14 @@ internal fn Easing.apply(self, measurement: Measurement, from: Space, coordinate
 
   if @is_muted(lab) { return @converted(from, coordinates) }
 
-  @give_way(tint, measurement.reach_at(hue_of(lab)), from, coordinates)
+  @give_way(tint, measurement.room_at(hue_of(lab)), from, coordinates)
 }
 
-// A colour's answer depends on nothing in the measurement but the reach at its own hue.
+// A colour's answer depends on nothing in the measurement but the room at its own hue.
 spec fn Easing.is_answer(
   self,
   channels: Triple,
-  reach: F64,
+  room: F64,
   from: Space,
   coordinates: Triple,
 ) -> Bool {
@@ -151,33 +151,33 @@ spec fn Easing.is_answer(
   if gamut.is_inside(@target, oklab, [lab[0], 2.0 * lab[1], 2.0 * lab[2]]) {
     identical(channels, @converted(from, coordinates))
   } else {
-    identical(channels, @give_way(tint, reach, from, coordinates))
+    identical(channels, @give_way(tint, room, from, coordinates))
   }
 }
 
-// For a strong colour, given the reach at its hue.
-fn Easing.give_way(self, tint: Tint, reach: F64, from: Space, coordinates: Triple) -> Triple {
+// For a strong colour, given the room at its hue.
+fn Easing.give_way(self, tint: Tint, room: F64, from: Space, coordinates: Triple) -> Triple {
   claim is_in_cube(result)
-  claim if reach == 0.0 and not is_outside(@target, from, coordinates) {
+  claim if room == 0.0 and not is_outside(@target, from, coordinates) {
     identical(result, @converted(from, coordinates))
   }
 
   // With no more room than it needs itself, a colour is only trimmed, or else lands on the rim.
-  claim if @rim.chroma_at(tint.lightness, tint.a, tint.b) returns edge
-      and (reach == 0.0 or 0.0 < reach <= tint.chroma - edge)
+  claim if @rim.chroma_at(tint.lightness, tint.a, tint.b) returns rim_chroma
+      and (room == 0.0 or 0.0 < room <= tint.chroma - rim_chroma)
       and is_outside(@target, from, coordinates) {
-    if tint.chroma <= edge {
+    if tint.chroma <= rim_chroma {
       identical(result, @converted(from, coordinates))
     } else {
-      identical(result, @converted(oklab, tint.with_chroma(edge)))
+      identical(result, @converted(oklab, tint.with_chroma(rim_chroma)))
     }
   }
 
   // Rounding can put a colour on the surface beyond the rim, so this isn't left to `eased`.
-  if reach == 0.0 and @is_inside(from, coordinates) { return @converted(from, coordinates) }
+  if room == 0.0 and @is_inside(from, coordinates) { return @converted(from, coordinates) }
 
   rim = @rim.chroma_at(tint.lightness, tint.a, tint.b)
-  chroma = eased(tint.chroma, rim, reach) else return @converted(from, coordinates)
+  chroma = eased(tint.chroma, rim, room) else return @converted(from, coordinates)
   @converted(oklab, tint.with_chroma(chroma))
 }
 
@@ -197,21 +197,21 @@ fn Easing.converted(self, from: Space, coordinates: Triple) -> Triple {
   trimmed(convert(from, Space.rgb(@target), coordinates))
 }
 
-// Squeezes the chromas from a knee out to `rim + reach` into the room between that knee and the
+// Squeezes the chromas from a knee out to `rim + room` into the gap between that knee and the
 // rim. Returns none for a chroma below the knee, which stays as it is.
-fn eased(chroma: F64, rim: F64, reach: F64) -> F64? {
-  claim if rim >= 0.0 and (reach == 0.0 or 0.0 < reach <= chroma - rim) {
+fn eased(chroma: F64, rim: F64, room: F64) -> F64? {
+  claim if rim >= 0.0 and (room == 0.0 or 0.0 < room <= chroma - rim) {
     if chroma <= rim { result is none } else { identical(result, some(rim)) }
   }
 
   // The knee is as far inside as the photo goes outside, but it stops short of the muted colours.
-  room = min(reach, rim / 2.0)
-  knee = rim - room
+  depth = min(room, rim / 2.0)
+  knee = rim - depth
   if chroma <= knee { return none }
-  if not (chroma - rim < reach) { return rim }
+  if not (chroma - rim < room) { return rim }
 
   // This curve leaves the knee with a slope of 1, so there's no crease, and it never levels off.
-  knee + 1.0 / (1.0 / (chroma - knee) + (1.0 / room - 1.0 / (room + reach)))
+  knee + 1.0 / (1.0 / (chroma - knee) + (1.0 / depth - 1.0 / (depth + room)))
 }
 
 // An Oklab colour's hue, as Oklch gives it.

@@ -101,12 +101,12 @@ fn Hexcone.to_rgb(self) -> Triple {
   map_three(degrees_away, away => @highest - @chroma * (away / 60.0 - 1.0).clamp(0.0, 1.0))
 }
 
-// The chroma as a fraction of the most that there's room for.
-fn Hexcone.saturation(self, room: F64) -> F64 {
-  if @chroma == 0.0 { 0.0 } else { @chroma / room }
+// The chroma as a fraction of the most that the gamut has at this level.
+fn Hexcone.saturation(self, full_chroma: F64) -> F64 {
+  if @chroma == 0.0 { 0.0 } else { @chroma / full_chroma }
 }
 
-// Outside the gamut, a colour may have chroma at black's level or white's, where there's room for
+// Outside the gamut, a colour may have chroma at black's level or white's, where the gamut has
 // none. Moving the level by a rounding error makes its saturation finite, so that it can come back.
 fn Hexcone.clear_of(self, limit: F64, level: F64) -> F64 {
   margin = F64.epsilon() * @chroma
@@ -114,12 +114,12 @@ fn Hexcone.clear_of(self, limit: F64, level: F64) -> F64 {
   (limit + margin).nextafter(F64.infinity())
 }
 
-fn hsl_room(lightness: F64) -> F64 { 2.0 * min(lightness, 1.0 - lightness) }
+fn hsl_full_chroma(lightness: F64) -> F64 { 2.0 * min(lightness, 1.0 - lightness) }
 
 fn to_hsl(rgb: Triple) -> Triple {
   cone = Hexcone.of(rgb)
   lightness = cone.clear_of(1.0, cone.clear_of(0.0, cone.highest - cone.chroma / 2.0))
-  saturation = cone.saturation(hsl_room(lightness))
+  saturation = cone.saturation(hsl_full_chroma(lightness))
 
   // Inside the gamut, only the rounding of the lightness can take the saturation above 1.
   is_inside = rgb.all(channel => 0.0 <= channel <= 1.0)
@@ -128,7 +128,7 @@ fn to_hsl(rgb: Triple) -> Triple {
 
 fn from_hsl(hsl: Triple) -> Triple {
   [hue, saturation, lightness] = hsl
-  chroma = saturation * hsl_room(lightness)
+  chroma = saturation * hsl_full_chroma(lightness)
   Hexcone { hue, highest: lightness + chroma / 2.0, chroma }.to_rgb()
 }
 

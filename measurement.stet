@@ -1,9 +1,14 @@
 // What measuring a photo finds, which is all that one pixel's answer knows of the others.
 //
-// It holds a reach at each of 60 marks round the hue circle, and a colour's reach is between those
-// of the two marks beside its hue. A pixel asks for all of its room at the two marks beside it, so
-// it always has that much, and for less and less at the next few. Each mark keeps the most that
-// it's asked for, so the pixels' order makes no difference, and nor does cutting them into tiles.
+// A pixel that's outside the target has two amounts of Oklab chroma:
+// - Its loss is what it gives up when it's prepared alone. The greatest loss is the photo's reach,
+//   which is there for users to read. It never decides how far a colour is eased.
+// - Its room is the chroma beyond the rim that it asks to have squeezed inside.
+//
+// Room is recorded at 60 marks round the hue circle, and the room at any hue is between that of the
+// two marks beside it. A pixel asks for all of its room at the two marks beside it, so it always
+// has that much, and for less and less at the next few. Each mark keeps the most that it's asked
+// for, so the pixels' order makes no difference, and nor does cutting them into tiles.
 
 import ./basis { Basis }
 
@@ -14,8 +19,8 @@ const degrees_per_mark = 360.0 / F64(mark_count)
 // degrees, safely under the 45 that's promised.
 const fade_marks = 6.0
 
-// About half the chroma at sRGB's surface. A reach far beyond this moves colours little further.
-const ample_reach = 0.125
+// About half the chroma at sRGB's surface. Room far beyond this moves colours little further.
+const ample_room = 0.125
 
 pub data DifferentTargets {}
 
@@ -23,8 +28,7 @@ DifferentTargets is Shown {
   fn text(self) -> Text { "the measurement was made for another target's gamut" }
 }
 
-// For a pixel that's outside, the Oklab chroma that it loses when it's prepared alone, the chroma
-// beyond the rim that it asks others to make room for, and its hue, from 0 to 360 degrees.
+// What's measured of one pixel that's outside. Its hue is from 0 to 360 degrees.
 internal data Excess { loss: F64, room: F64, hue: F64 } where loss > 0.0, room >= 0.0
 
 // How far some pixels go outside one target's gamut, at each hue.
@@ -37,7 +41,7 @@ pub type Measurement {
   internal readonly marks: [F64; mark_count],
 }
   claim @reach >= 0.0
-  claim every held in @marks { identical(held, 0.0) or (held > 0.0 and @reach > 0.0) }
+  claim every room in @marks { identical(room, 0.0) or (room > 0.0 and @reach > 0.0) }
 
 // The measurement of no pixels.
 internal fn Measurement.empty(target: Basis) -> Measurement {
@@ -69,12 +73,12 @@ pub fn Measurement.combined(self, other: Measurement) -> Measurement fails Diffe
   Measurement { target: @target, reach: max(@reach, other.reach), marks }
 }
 
-// How far beyond the rim the colours of one hue have to make room for.
-internal fn Measurement.reach_at(self, hue: F64) -> F64 {
+// The room that the colours of one hue have to make.
+internal fn Measurement.room_at(self, hue: F64) -> F64 {
   claim result >= 0.0 and if @reach == 0.0 { result == 0.0 }
 
   (before, after) = marks_beside(hue)
-  between(@marks[before], @marks[after], hue / degrees_per_mark - F64(before))
+  room_between(@marks[before], @marks[after], hue / degrees_per_mark - F64(before))
 }
 
 internal fn marks_beside(hue: F64) -> (Int, Int) {
@@ -87,25 +91,26 @@ internal fn marks_beside(hue: F64) -> (Int, Int) {
   (before, (before + 1) % mark_count)
 }
 
-// The reach that a pixel asks for at one mark.
+// The room that a pixel asks for at one mark.
 internal fn Excess.asked_at(self, mark: Int) -> F64 {
   claim 0.0 <= result <= @room
 
   apart = (@hue / degrees_per_mark - F64(mark)).abs()
   gap = min(apart, F64(mark_count) - apart)
   if gap <= 1.0 { return @room }
-  if gap < fade_marks { between(@room, 0.0, (gap - 1.0) / (fade_marks - 1.0)) } else { 0.0 }
+  if gap < fade_marks { room_between(@room, 0.0, (gap - 1.0) / (fade_marks - 1.0)) } else { 0.0 }
 }
 
-// The reach that's a share of the way from one to another, going by how far they move colours. On a
-// straight line, a huge reach would have its full effect right up to the end, and make an edge.
-fn between(from: F64, to: F64, share: F64) -> F64 {
+// The room that's a share of the way from one amount to another, going by how far they move
+// colours. On a straight line, a huge amount would have its full effect right up to the end, and
+// make an edge.
+fn room_between(from: F64, to: F64, share: F64) -> F64 {
   claim if from >= 0.0 and to >= 0.0 { min(from, to) <= result <= max(from, to) }
 
-  reach = 1.0 / ((1.0 - share) / (from + ample_reach) + share / (to + ample_reach)) - ample_reach
+  room = 1.0 / ((1.0 - share) / (from + ample_room) + share / (to + ample_room)) - ample_room
 
   // This only undoes rounding, which would otherwise cost a pixel some of its room.
-  reach.max_ignoring_nan(min(from, to)).min_ignoring_nan(max(from, to))
+  room.max_ignoring_nan(min(from, to)).min_ignoring_nan(max(from, to))
 }
 
 // Two hues are 45 degrees or more apart, the short way round.

@@ -263,8 +263,8 @@ pub proof fn a_colour_inside_gives_way_only_to_near_pixels(
   far_pixels_leave_the_marks_empty(measured, target, hue_at(photo, i))
 }
 
-// A colour beyond the reach at its hue would lose its detail. No pixel that was measured is, alone
-// or combined with any others.
+// A colour that needs more room than there is at its hue would lose its detail. No pixel that was
+// measured does, alone or combined with any others.
 pub proof fn a_measured_pixel_has_room(
   photo: Photo,
   i: Size,
@@ -275,8 +275,8 @@ pub proof fn a_measured_pixel_has_room(
 
   claim if Easing(target).excess(photo.space, photo.at(i)) returns some(excess)
       and photo.measure(target) returns own {
-    own.reach_at(hue_at(photo, i)) >= excess.room
-      and if own.combined(others) returns both { both.reach_at(hue_at(photo, i)) >= excess.room }
+    own.room_at(hue_at(photo, i)) >= excess.room
+      and if own.combined(others) returns both { both.room_at(hue_at(photo, i)) >= excess.room }
   }
 
   if Easing(target).excess(photo.space, photo.at(i)) returns some(excess) {
@@ -307,8 +307,8 @@ pub proof fn the_reach_covers_what_a_pixel_loses(
 
   if Easing(target).excess(photo.space, photo.at(i)) returns some(excess)
       and alone.measure(target) returns own {
-    prove every held in own.marks { held <= excess.room }
-    prove own.reach_at(hue_at(photo, i)) <= excess.room
+    prove every room in own.marks { room <= excess.room }
+    prove own.room_at(hue_at(photo, i)) <= excess.room
   }
 }
 
@@ -363,7 +363,7 @@ proof fn only_the_marks_beside_a_hue_matter(
     with_a == with_b
   }
 
-  prove identical(a.reach_at(hue_at(photo, i)), b.reach_at(hue_at(photo, i)))
+  prove identical(a.room_at(hue_at(photo, i)), b.room_at(hue_at(photo, i)))
 }
 
 pub proof fn gradients_begin_and_end_on_their_colours<C: Colour>(

@@ -93,8 +93,8 @@ internal fn Rim.chroma_at(self, lightness: F64, a: F64, b: F64) -> F64 {
 fn Rim.farthest(self, lightness: F64, steps: Triple) -> F64 {
   var far = F64.infinity()
   for i, step in steps {
-    room = if step > 0.0 { @highest[i] - lightness } else { lightness - @lowest[i] }
-    far = far.min_ignoring_nan(room / step.abs())
+    travel = if step > 0.0 { @highest[i] - lightness } else { lightness - @lowest[i] }
+    far = far.min_ignoring_nan(travel / step.abs())
   }
 
   far

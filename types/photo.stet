@@ -81,14 +81,14 @@ pub spec fn Photo.is_measured_by(self, target: Profile, measurement: Measurement
 }
 
 // The mark holds the most that any of the first `count` pixels asks for there, or 0.
-internal spec fn Photo.sets_mark(self, target: Profile, count: Int, mark: Int, held: F64) -> Bool {
+internal spec fn Photo.sets_mark(self, target: Profile, count: Int, mark: Int, room: F64) -> Bool {
   easing = Easing(target)
   0 <= count <= @size()
     and (every i in 0..count {
-      if easing.excess(@space, @at(i)) returns some(excess) { excess.asked_at(mark) <= held }
+      if easing.excess(@space, @at(i)) returns some(excess) { excess.asked_at(mark) <= room }
     })
-    and (held == 0.0 or any i in 0..count {
-      easing.excess(@space, @at(i)) returns some(excess) and excess.asked_at(mark) == held
+    and (room == 0.0 or any i in 0..count {
+      easing.excess(@space, @at(i)) returns some(excess) and excess.asked_at(mark) == room
     })
 }
 
@@ -97,7 +97,7 @@ internal spec fn Photo.sets_mark(self, target: Profile, count: Int, mark: Int, h
 pub fn Photo.measure(self, target: Profile) -> Measurement fails PixelNotFinite {
   claim if succeeds { @is_measured_by(target, result) }
   claim if succeeds {
-    every mark, held in result.marks { @sets_mark(target, @size(), mark, held) }
+    every mark, room in result.marks { @sets_mark(target, @size(), mark, room) }
   }
 
   claim if fails PixelNotFinite { position } { @is_first_bad(target, position) }
@@ -105,7 +105,7 @@ pub fn Photo.measure(self, target: Profile) -> Measurement fails PixelNotFinite 
   easing = Easing(target)
   var measurement = Measurement.empty(target.basis)
   for position in 0..@size() {
-    invariant every mark, held in measurement.marks { @sets_mark(target, position, mark, held) }
+    invariant every mark, room in measurement.marks { @sets_mark(target, position, mark, room) }
 
     found = easing.excess(@space, @at(position)) catch _ { fail PixelNotFinite { position } }
     if found is some(excess) { measurement.add(excess) }
