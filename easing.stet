@@ -1,7 +1,10 @@
-// What preparing a photo does to one pixel. It measures how much chroma the pixel has beyond the
-// target's rim, and eases it inward by as much as the photo needs near that hue.
+// Brings one colour inside a gamut with no edge between it and its neighbours, as a photo's pixels
+// and a scale's samples both need. Where `fit` goes by the gamut's surface, this goes by its rim.
+//
+// - `apply` gives a colour's answer. The strongest colours give way, to make the room that a
+//   measurement asks for at their hue. With no room, only a colour that's outside moves.
+// - `excess` gives what one pixel adds to its photo's measurement. A scale is never measured.
 
-import ./form { Form }
 import ./gamut {
   NotFinite, is_finite, is_in_cube, is_showable, is_trimmed, meets_white_and_black, trimmed,
 }
@@ -10,6 +13,7 @@ import ./measurement { Excess, Measurement }
 import ./profile { Profile }
 import ./rim { Rim }
 import ./space { Space, convert }
+import ./tint { Tint, chroma_of, hue_of }
 
 const oklab = Space.lab(:oklab)
 
@@ -27,13 +31,12 @@ const least_loss = F64.epsilon()
 
 internal type Easing { internal readonly target: Profile, rim: Rim }
 
-internal fn Easing.new(target: Profile) -> Easing { Easing { target, rim: Rim.of(target) } }
+internal fn Easing.for_photo(target: Profile) -> Easing {
+  Easing { target, rim: Rim.for_photo(target) }
+}
 
-// A scale's sample is like a pixel in a photo that makes no room, so only one that's outside moves.
-internal fn fit_smoothly(target: Profile, from: Space, coordinates: Triple) -> Triple
-    fails NotFinite {
-  easing = Easing { target, rim: Rim.for_scale(target) }
-  easing.apply(Measurement.empty(target.basis), from, coordinates)
+internal fn Easing.for_scale(target: Profile) -> Easing {
+  Easing { target, rim: Rim.for_scale(target) }
 }
 
 // Whether `fit` would have to map the colour, and not just convert it.
@@ -102,7 +105,7 @@ internal fn Easing.excess(self, from: Space, coordinates: Triple) -> Excess? fai
   Excess { loss: (chroma_of(lab) - kept).max_ignoring_nan(least_loss), room, hue: hue_of(lab) }
 }
 
-// The target's encoded channels, for a colour in a photo that has this measurement.
+// The target's encoded channels, for a colour that has to make the room in this measurement.
 internal fn Easing.apply(self, measurement: Measurement, from: Space, coordinates: Triple) -> Triple
     fails NotFinite {
   spec plain = convert(from, Space.rgb(@target), coordinates)
@@ -213,24 +216,3 @@ fn eased(chroma: F64, rim: F64, room: F64) -> F64? {
   // This curve leaves the knee with a slope of 1, so there's no crease, and it never levels off.
   knee + 1.0 / (1.0 / (chroma - knee) + (1.0 / depth - 1.0 / (depth + room)))
 }
-
-// An Oklab colour's hue, as Oklch gives it.
-internal fn hue_of(lab: Triple) -> F64 { Form.polar.from_rectangular(lab)[2] }
-
-fn chroma_of(lab: Triple) -> F64 { lab[1].hypot(lab[2]) }
-
-// A colour between black and white that has a hue. `a` and `b` are that hue's at a chroma of 1.
-data Tint { lightness: F64, chroma: F64, a: F64, b: F64 }
-
-fn Tint.of(lab: Triple) -> Tint? {
-  [lightness, a, b] = lab
-  if not (0.0 < lightness < 1.0 and a.is_finite() and b.is_finite()) { return none }
-  if a == 0.0 and b == 0.0 { return none }
-
-  // The direction is found apart from the chroma, which may overflow.
-  scale = max(a.abs(), b.abs())
-  length = (a / scale).hypot(b / scale)
-  Tint { lightness, chroma: scale * length, a: a / scale / length, b: b / scale / length }
-}
-
-fn Tint.with_chroma(self, chroma: F64) -> Triple { [@lightness, chroma * @a, chroma * @b] }

@@ -4,13 +4,14 @@ import ./colourspace {
   Colour, DisplayP3, Gradient, HuePath, LinearRgb, Measurement, Perceptual, Photo, Profile, Rgb,
   RgbSpace, Space, Srgb,
 }
-import ./easing { Easing, chroma_lost, hue_of, is_outside }
+import ./easing { Easing, chroma_lost, is_outside }
 import ./gamut { is_in_cube, is_trimmed }
 import ./measurement {
   a_far_pixel_asks_for_nothing, a_pixel_asks_for_all_beside_it, are_far_apart, mark_count,
   marks_beside,
 }
 import ./space { convert }
+import ./tint { hue_of }
 
 // For any profile, built in or not, and a colour in any space.
 pub proof fn mapping_twice_equals_mapping_once(
@@ -273,13 +274,13 @@ pub proof fn a_measured_pixel_has_room(
 ) {
   require i < photo.size(), 0.0 <= hue_at(photo, i) <= 360.0
 
-  claim if Easing(target).excess(photo.space, photo.at(i)) returns some(excess)
+  claim if Easing.for_photo(target).excess(photo.space, photo.at(i)) returns some(excess)
       and photo.measure(target) returns own {
     own.room_at(hue_at(photo, i)) >= excess.room
       and if own.combined(others) returns both { both.room_at(hue_at(photo, i)) >= excess.room }
   }
 
-  if Easing(target).excess(photo.space, photo.at(i)) returns some(excess) {
+  if Easing.for_photo(target).excess(photo.space, photo.at(i)) returns some(excess) {
     a_pixel_asks_for_all_beside_it(excess)
   }
 }
@@ -305,7 +306,7 @@ pub proof fn the_reach_covers_what_a_pixel_loses(
     measurement.reach > 0.0 and not (chroma_lost(before, target, prepared[0]) > measurement.reach)
   }
 
-  if Easing(target).excess(photo.space, photo.at(i)) returns some(excess)
+  if Easing.for_photo(target).excess(photo.space, photo.at(i)) returns some(excess)
       and alone.measure(target) returns own {
     prove every room in own.marks { room <= excess.room }
     prove own.room_at(hue_at(photo, i)) <= excess.room
@@ -336,12 +337,12 @@ proof fn near_pixels_set_the_marks(a: Photo, b: Photo, target: Profile, hue: F64
 proof fn far_pixels_ask_for_nothing(photo: Photo, target: Profile, hue: F64) {
   claim every i in 0..photo.size() {
     if is_inside_or_far(photo, i, target, hue)
-        and Easing(target).excess(photo.space, photo.at(i)) returns some(excess) {
+        and Easing.for_photo(target).excess(photo.space, photo.at(i)) returns some(excess) {
       excess.asked_at(marks_beside(hue).0) == 0.0 and excess.asked_at(marks_beside(hue).1) == 0.0
     }
   } by {
     if is_inside_or_far(photo, i, target, hue)
-        and Easing(target).excess(photo.space, photo.at(i)) returns some(excess) {
+        and Easing.for_photo(target).excess(photo.space, photo.at(i)) returns some(excess) {
       a_far_pixel_asks_for_nothing(excess, hue)
     }
   }
@@ -358,8 +359,8 @@ proof fn only_the_marks_beside_a_hue_matter(
   require a.marks[marks_beside(hue_at(photo, i)).0] == b.marks[marks_beside(hue_at(photo, i)).0]
   require a.marks[marks_beside(hue_at(photo, i)).1] == b.marks[marks_beside(hue_at(photo, i)).1]
 
-  claim if Easing(target).apply(a, photo.space, photo.at(i)) returns with_a
-      and Easing(target).apply(b, photo.space, photo.at(i)) returns with_b {
+  claim if Easing.for_photo(target).apply(a, photo.space, photo.at(i)) returns with_a
+      and Easing.for_photo(target).apply(b, photo.space, photo.at(i)) returns with_b {
     with_a == with_b
   }
 

@@ -43,7 +43,7 @@ internal type Rim {
   discount_at_blue: F64 = 0.0,
 }
 
-internal fn Rim.of(profile: Profile) -> Rim {
+internal fn Rim.for_photo(profile: Profile) -> Rim {
   cones = Perceptual.oklab.basis()
   to_signals = cones.from_hub.after(profile.basis.to_hub)
   Rim {
@@ -54,7 +54,7 @@ internal fn Rim.of(profile: Profile) -> Rim {
 }
 
 internal fn Rim.for_scale(profile: Profile) -> Rim {
-  Rim { ..Rim.of(profile), discount_at_blue: scale_discount }
+  Rim { ..Rim.for_photo(profile), discount_at_blue: scale_discount }
 }
 
 // The lightness is between 0 and 1, and `a` and `b` are those of the hue at a chroma of 1.

@@ -3,7 +3,7 @@ import ./colourspace { Colour, Oklch, RgbSpace, Space, Srgb, Xyz, D65 }
 import ./tests/helpers { any_profile, between }
 
 fn rim_at(profile: Profile, lightness: F64, hue: F64) -> F64 {
-  Rim.of(profile).chroma_at(lightness, hue.to_radians().cos(), hue.to_radians().sin())
+  Rim.for_photo(profile).chroma_at(lightness, hue.to_radians().cos(), hue.to_radians().sin())
 }
 
 // The most chroma that fits, as mapping one colour finds it.
@@ -63,7 +63,7 @@ test "in any gamut, the rim is the greatest worth that a scan finds, and isn't i
   profile = any_profile(edit rng)
   (lightness, hue) = (between(edit rng, 0.1, 0.999), between(edit rng, 0.0, 360.0))
   steps = Model.oklab.responses([0.0, hue.to_radians().cos(), hue.to_radians().sin()])
-  far = Rim.of(profile).farthest(lightness, steps)
+  far = Rim.for_photo(profile).farthest(lightness, steps)
 
   rim = rim_at(profile, lightness, hue)
   expect rim.is_near(

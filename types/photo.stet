@@ -69,7 +69,7 @@ pub spec fn Photo.is_first_bad(self, target: Profile, position: Int) -> Bool {
 
 // The measurement is for this target, and its reach is the greatest loss of any pixel, or 0.
 pub spec fn Photo.is_measured_by(self, target: Profile, measurement: Measurement) -> Bool {
-  easing = Easing(target)
+  easing = Easing.for_photo(target)
   measurement.target == target.basis
     and (every i in 0..@size() {
       easing.excess(@space, @at(i)) returns found
@@ -82,7 +82,7 @@ pub spec fn Photo.is_measured_by(self, target: Profile, measurement: Measurement
 
 // The mark holds the most that any of the first `count` pixels asks for there, or 0.
 internal spec fn Photo.sets_mark(self, target: Profile, count: Int, mark: Int, room: F64) -> Bool {
-  easing = Easing(target)
+  easing = Easing.for_photo(target)
   0 <= count <= @size()
     and (every i in 0..count {
       if easing.excess(@space, @at(i)) returns some(excess) { excess.asked_at(mark) <= room }
@@ -102,7 +102,7 @@ pub fn Photo.measure(self, target: Profile) -> Measurement fails PixelNotFinite 
 
   claim if fails PixelNotFinite { position } { @is_first_bad(target, position) }
 
-  easing = Easing(target)
+  easing = Easing.for_photo(target)
   var measurement = Measurement.empty(target.basis)
   for position in 0..@size() {
     invariant every mark, room in measurement.marks { @sets_mark(target, position, mark, room) }
@@ -171,7 +171,7 @@ fn Photo.prepared<Out: Plain>(
   claim if fails PixelNotFinite { position } { @is_first_bad(target, position) }
   claim if succeeds {
     result.size == @size() and every i in 0..@size() {
-      Easing(target).apply(used, @space, @at(i)) returns channels
+      Easing.for_photo(target).apply(used, @space, @at(i)) returns channels
         and identical(result[i], write(channels))
     }
   }
@@ -179,7 +179,7 @@ fn Photo.prepared<Out: Plain>(
   measurement = given else @measure(target)
   if measurement.target != target.basis { fail DifferentTargets {} }
 
-  easing = Easing(target)
+  easing = Easing.for_photo(target)
   var prepared = List<Out>()
   prepared.reserve(@size())
   for position in 0..@size() {

@@ -10,5 +10,6 @@ pub fn Colour.fit_smoothly<S: RgbSpace>(self) -> Rgb<S> fails NotFinite {
 
 // Like `fit_smoothly`, for a profile. It returns the encoded channels, each from 0 to 1.
 pub fn Colour.fit_profile_smoothly(self, target: Profile) -> [F64; 3] fails NotFinite {
-  easing.fit_smoothly(target, Self.space, @coordinates())
+  // A scale makes no room, so that the samples which are inside stay as they are.
+  Easing.for_scale(target).apply(Measurement.empty(target.basis), Self.space, @coordinates())
 }
