@@ -14,8 +14,8 @@ part types/scale
 part types/xyz
 
 import ./blend { Blend, mixing_point }
-import ./easing { Easing, is_bad }
-import ./gamut { is_finite, is_in_cube, is_showable, is_trimmed, meets_white_and_black }
+import ./easing { Easing }
+import ./gamut { is_bad, is_finite, is_in_cube, is_showable, is_trimmed, meets_white_and_black }
 import ./matrix { map_three }
 import ./measurement
 import ./perceptual

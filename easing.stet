@@ -6,7 +6,8 @@
 // - `excess` gives what one pixel adds to its photo's measurement. A scale is never measured.
 
 import ./gamut {
-  NotFinite, is_finite, is_in_cube, is_showable, is_trimmed, meets_white_and_black, trimmed,
+  NotFinite, is_bad, is_in_cube, is_outside, is_showable, is_trimmed, meets_white_and_black,
+  needs_mapping, trimmed,
 }
 import ./matrix { Triple }
 import ./measurement { Excess, Measurement }
@@ -39,21 +40,46 @@ internal fn Easing.for_scale(target: Profile) -> Easing {
   Easing { target, rim: Rim.for_scale(target) }
 }
 
-// Whether `fit` would have to map the colour, and not just convert it.
-internal spec fn is_outside(target: Profile, from: Space, coordinates: Triple) -> Bool {
-  not is_in_cube(convert(from, Space.rgb(target), coordinates))
-    and not is_showable(convert(from, Space.linear_rgb(target), coordinates))
-}
+// The target's encoded channels, for a colour that has to make the room in this measurement.
+internal fn Easing.apply(self, measurement: Measurement, from: Space, coordinates: Triple) -> Triple
+    fails NotFinite {
+  spec plain = convert(from, Space.rgb(@target), coordinates)
+  spec held = convert(from, oklab, coordinates)
+  spec hue_room = measurement.room_at(hue_of(held))
+  spec is_muted =
+    is_showable(convert(oklab, Space.linear_rgb(@target), [held[0], 2.0 * held[1], 2.0 * held[2]]))
 
-// Whether `fit` would fail.
-internal spec fn is_bad(target: Profile, from: Space, coordinates: Triple) -> Bool {
-  is_outside(target, from, coordinates) and not is_finite(convert(from, oklab, coordinates))
-}
+  claim fails == is_bad(@target, from, coordinates)
+  claim if succeeds { is_in_cube(result) }
+  claim if not is_outside(@target, from, coordinates)
+      and (measurement.reach == 0.0 or hue_room == 0.0 or is_muted) {
+    succeeds and is_trimmed(result, plain)
+  }
 
-// How much less chroma the target's encoded channels have than an Oklab colour.
-internal spec fn chroma_lost(before: [F64; 3], target: Profile, channels: [F64; 3]) -> F64 {
-  after = convert(Space.rgb(target), Space.lab(:oklab), channels)
-  before[1].hypot(before[2]) - after[1].hypot(after[2])
+  claim if succeeds and is_outside(@target, from, coordinates) {
+    meets_white_and_black(result, held[0], :oklab)
+  }
+
+  claim if succeeds { @is_answer(result, hue_room, from, coordinates) }
+
+  // A reach of 0 leaves no room at any hue, so this needn't find the colour's.
+  if measurement.reach == 0.0 and not needs_mapping(@target, from, coordinates) {
+    return @convert_and_trim(from, coordinates)
+  }
+
+  // Mapping the colour by itself deals with grey, white, black and what isn't finite.
+  lab = convert(from, oklab, coordinates)
+  tint = Tint.of(lab) else return gamut.fit(@target, from, coordinates, :oklab)
+
+  if @is_muted(lab) { return @convert_and_trim(from, coordinates) }
+
+  // Rounding can put a colour on the surface beyond the rim, so this isn't left to `give_way`.
+  room = measurement.room_at(hue_of(lab))
+  if room == 0.0 and not needs_mapping(@target, from, coordinates) {
+    return @convert_and_trim(from, coordinates)
+  }
+
+  @give_way(tint, @rim_at(tint), room, from, coordinates)
 }
 
 // What a colour that's outside loses and asks for. One that becomes white or black doesn't count.
@@ -78,18 +104,19 @@ internal fn Easing.excess(self, from: Space, coordinates: Triple) -> Excess? fai
     }
   }
 
-  if @is_inside(from, coordinates) { return none }
+  if not needs_mapping(@target, from, coordinates) { return none }
 
   lab = convert(from, oklab, coordinates)
   if not lab.all(value => value.is_finite()) { fail NotFinite {} }
   tint = try Tint.of(lab)
-  rim = @rim.chroma_at(tint.lightness, tint.a, tint.b)
+  rim = @rim_at(tint)
 
-  // Prepared alone, a colour beyond the rim lands on it. One within it loses chroma to the trim.
-  alone = if tint.chroma <= rim or @is_muted(lab) {
-    @converted(from, coordinates)
+  // A colour's own room doesn't change its answer, so that can be found first, with no room.
+  // Calling `apply` for it would search for the rim a second time.
+  alone = if @is_muted(lab) {
+    @convert_and_trim(from, coordinates)
   } else {
-    @converted(oklab, tint.with_chroma(rim))
+    @give_way(tint, rim, 0.0, from, coordinates)
   }
 
   kept = chroma_of(convert(Space.rgb(@target), oklab, alone))
@@ -105,103 +132,32 @@ internal fn Easing.excess(self, from: Space, coordinates: Triple) -> Excess? fai
   Excess { loss: (chroma_of(lab) - kept).max_ignoring_nan(least_loss), room, hue: hue_of(lab) }
 }
 
-// The target's encoded channels, for a colour that has to make the room in this measurement.
-internal fn Easing.apply(self, measurement: Measurement, from: Space, coordinates: Triple) -> Triple
-    fails NotFinite {
-  spec plain = convert(from, Space.rgb(@target), coordinates)
-  spec held = convert(from, oklab, coordinates)
-  spec room = measurement.room_at(hue_of(held))
-  spec is_muted =
-    is_showable(convert(oklab, Space.linear_rgb(@target), [held[0], 2.0 * held[1], 2.0 * held[2]]))
-
-  claim fails == is_bad(@target, from, coordinates)
-  claim if succeeds { is_in_cube(result) }
-  claim if not is_outside(@target, from, coordinates)
-      and (measurement.reach == 0.0 or room == 0.0 or is_muted) {
-    succeeds and is_trimmed(result, plain)
-  }
-
-  claim if succeeds and is_outside(@target, from, coordinates) {
-    meets_white_and_black(result, held[0], :oklab)
-  }
-
-  claim if succeeds { @is_answer(result, room, from, coordinates) }
-
-  if measurement.reach == 0.0 and @is_inside(from, coordinates) {
-    return @converted(from, coordinates)
-  }
-
-  // Mapping the colour by itself deals with grey, white, black and what isn't finite.
-  lab = convert(from, oklab, coordinates)
-  tint = Tint.of(lab) else return gamut.fit(@target, from, coordinates, :oklab)
-
-  if @is_muted(lab) { return @converted(from, coordinates) }
-
-  @give_way(tint, measurement.room_at(hue_of(lab)), from, coordinates)
-}
-
-// A colour's answer depends on nothing in the measurement but the room at its own hue.
-spec fn Easing.is_answer(
+// The answer for a colour that isn't muted, given the rim's chroma and the room at its hue.
+fn Easing.give_way(
   self,
-  channels: Triple,
+  tint: Tint,
+  rim: F64,
   room: F64,
   from: Space,
   coordinates: Triple,
-) -> Bool {
-  lab = convert(from, oklab, coordinates)
-  tint = Tint.of(lab)
-    else return gamut.fit(@target, from, coordinates, :oklab) returns alone and channels == alone
-  if gamut.is_inside(@target, oklab, [lab[0], 2.0 * lab[1], 2.0 * lab[2]]) {
-    identical(channels, @converted(from, coordinates))
-  } else {
-    identical(channels, @give_way(tint, room, from, coordinates))
-  }
-}
-
-// For a strong colour, given the room at its hue.
-fn Easing.give_way(self, tint: Tint, room: F64, from: Space, coordinates: Triple) -> Triple {
+) -> Triple {
   claim is_in_cube(result)
-  claim if room == 0.0 and not is_outside(@target, from, coordinates) {
-    identical(result, @converted(from, coordinates))
-  }
 
   // With no more room than it needs itself, a colour is only trimmed, or else lands on the rim.
-  claim if @rim.chroma_at(tint.lightness, tint.a, tint.b) returns rim_chroma
-      and (room == 0.0 or 0.0 < room <= tint.chroma - rim_chroma)
-      and is_outside(@target, from, coordinates) {
-    if tint.chroma <= rim_chroma {
-      identical(result, @converted(from, coordinates))
+  claim if rim >= 0.0 and (room == 0.0 or 0.0 < room <= tint.chroma - rim) {
+    if tint.chroma <= rim {
+      identical(result, @convert_and_trim(from, coordinates))
     } else {
-      identical(result, @converted(oklab, tint.with_chroma(rim_chroma)))
+      identical(result, @convert_and_trim(oklab, tint.with_chroma(rim)))
     }
   }
 
-  // Rounding can put a colour on the surface beyond the rim, so this isn't left to `eased`.
-  if room == 0.0 and @is_inside(from, coordinates) { return @converted(from, coordinates) }
-
-  rim = @rim.chroma_at(tint.lightness, tint.a, tint.b)
-  chroma = eased(tint.chroma, rim, room) else return @converted(from, coordinates)
-  @converted(oklab, tint.with_chroma(chroma))
+  chroma = eased(tint.chroma, rim, room) else return @convert_and_trim(from, coordinates)
+  @convert_and_trim(oklab, tint.with_chroma(chroma))
 }
 
-// Most of a photo is muted, which this shows without finding the rim.
-fn Easing.is_muted(self, lab: Triple) -> Bool {
-  gamut.is_inside(@target, oklab, [lab[0], 2.0 * lab[1], 2.0 * lab[2]])
-}
-
-// The colours that `fit` only converts.
-fn Easing.is_inside(self, from: Space, coordinates: Triple) -> Bool {
-  gamut.is_inside(@target, from, coordinates)
-    or convert(from, Space.rgb(@target), coordinates).all(channel => 0.0 <= channel <= 1.0)
-}
-
-// For a colour within the rim. Where the rim is outside the gamut, the trim is what bends the hue.
-fn Easing.converted(self, from: Space, coordinates: Triple) -> Triple {
-  trimmed(convert(from, Space.rgb(@target), coordinates))
-}
-
-// Squeezes the chromas from a knee out to `rim + room` into the gap between that knee and the
-// rim. Returns none for a chroma below the knee, which stays as it is.
+// Squeezes the chromas from a knee out to `rim + room` into the gap between that knee and the rim.
+// Returns none for a chroma below the knee, which stays as it is.
 fn eased(chroma: F64, rim: F64, room: F64) -> F64? {
   claim if rim >= 0.0 and (room == 0.0 or 0.0 < room <= chroma - rim) {
     if chroma <= rim { result is none } else { identical(result, some(rim)) }
@@ -215,4 +171,41 @@ fn eased(chroma: F64, rim: F64, room: F64) -> F64? {
 
   // This curve leaves the knee with a slope of 1, so there's no crease, and it never levels off.
   knee + 1.0 / (1.0 / (chroma - knee) + (1.0 / depth - 1.0 / (depth + room)))
+}
+
+fn Easing.rim_at(self, tint: Tint) -> F64 { @rim.chroma_at(tint.lightness, tint.a, tint.b) }
+
+// Most of a photo is muted, which this shows without finding the rim.
+fn Easing.is_muted(self, lab: Triple) -> Bool {
+  gamut.is_inside(@target, oklab, [lab[0], 2.0 * lab[1], 2.0 * lab[2]])
+}
+
+// For a colour within the rim. Where the rim is outside the gamut, the trim is what bends the hue.
+fn Easing.convert_and_trim(self, from: Space, coordinates: Triple) -> Triple {
+  trimmed(convert(from, Space.rgb(@target), coordinates))
+}
+
+// A colour's answer depends on nothing in the measurement but the room at its own hue.
+spec fn Easing.is_answer(
+  self,
+  channels: Triple,
+  room: F64,
+  from: Space,
+  coordinates: Triple,
+) -> Bool {
+  lab = convert(from, oklab, coordinates)
+  tint = Tint.of(lab)
+    else return gamut.fit(@target, from, coordinates, :oklab) returns alone and channels == alone
+  if gamut.is_inside(@target, oklab, [lab[0], 2.0 * lab[1], 2.0 * lab[2]])
+      or (room == 0.0 and not is_outside(@target, from, coordinates)) {
+    identical(channels, @convert_and_trim(from, coordinates))
+  } else {
+    identical(channels, @give_way(tint, @rim_at(tint), room, from, coordinates))
+  }
+}
+
+// How much less chroma the target's encoded channels have than an Oklab colour.
+internal spec fn chroma_lost(before: [F64; 3], target: Profile, channels: [F64; 3]) -> F64 {
+  after = convert(Space.rgb(target), Space.lab(:oklab), channels)
+  before[1].hypot(before[2]) - after[1].hypot(after[2])
 }

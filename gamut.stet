@@ -33,6 +33,27 @@ internal fn is_inside(profile: Profile, from: Space, coordinates: Triple) -> Boo
   is_in_range(convert(from, Space.linear_rgb(profile), coordinates))
 }
 
+// Whether `fit` has more to do than convert the colour and trim it. These are its own two tests,
+// with the cheaper one first.
+internal fn needs_mapping(profile: Profile, from: Space, coordinates: Triple) -> Bool {
+  claim result == is_outside(profile, from, coordinates)
+
+  not is_inside(profile, from, coordinates)
+    and not convert(from, Space.rgb(profile), coordinates).all(channel => 0.0 <= channel <= 1.0)
+}
+
+// Whether `fit` would have to map the colour, and not just convert it.
+internal spec fn is_outside(target: Profile, from: Space, coordinates: Triple) -> Bool {
+  not is_in_cube(convert(from, Space.rgb(target), coordinates))
+    and not is_showable(convert(from, Space.linear_rgb(target), coordinates))
+}
+
+// Whether `fit` would fail, holding Oklab's lightness and hue.
+internal spec fn is_bad(target: Profile, from: Space, coordinates: Triple) -> Bool {
+  is_outside(target, from, coordinates)
+    and not is_finite(convert(from, Space.lab(:oklab), coordinates))
+}
+
 internal spec fn is_in_cube(channels: Triple) -> Bool {
   0.0 <= channels[0] <= 1.0 and 0.0 <= channels[1] <= 1.0 and 0.0 <= channels[2] <= 1.0
 }
@@ -69,13 +90,13 @@ internal fn fit(profile: Profile, from: Space, coordinates: Triple, holding: Per
     fails NotFinite {
   spec converted = convert(from, Space.rgb(profile), coordinates)
   spec held = convert(from, Space.lab(holding), coordinates)
-  spec is_outside = not is_in_cube(converted) and not is_inside(profile, from, coordinates)
+  spec is_mapped = is_outside(profile, from, coordinates)
 
   claim if succeeds { is_in_cube(result) }
   claim if is_in_cube(converted) { succeeds and identical(result, converted) }
-  claim if not is_outside { succeeds and is_trimmed(result, converted) }
-  claim fails == (is_outside and not is_finite(held))
-  claim if is_outside and succeeds { meets_white_and_black(result, held[0], holding) }
+  claim if not is_mapped { succeeds and is_trimmed(result, converted) }
+  claim fails == (is_mapped and not is_finite(held))
+  claim if is_mapped and succeeds { meets_white_and_black(result, held[0], holding) }
 
   channels = convert(from, Space.rgb(profile), coordinates)
   if channels.all(channel => 0.0 <= channel <= 1.0) { return channels }

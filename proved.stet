@@ -4,8 +4,8 @@ import ./colourspace {
   Colour, DisplayP3, Gradient, HuePath, LinearRgb, Measurement, Perceptual, Photo, Profile, Rgb,
   RgbSpace, Space, Srgb,
 }
-import ./easing { Easing, chroma_lost, is_outside }
-import ./gamut { is_in_cube, is_trimmed }
+import ./easing { Easing, chroma_lost }
+import ./gamut { is_in_cube, is_outside, is_trimmed }
 import ./measurement {
   a_far_pixel_asks_for_nothing, a_pixel_asks_for_all_beside_it, are_far_apart, mark_count,
   marks_beside,
