@@ -18,14 +18,17 @@ const max_grey_chroma = 0.0002
 
 const oklch = Space.lch(:oklab)
 
-// The coordinates in `space` that a colour is mixed as.
-internal fn mixing_point(source: Space, space: Space, coordinates: Triple) -> Triple {
-  point = space.form.with_positive_chroma(convert(source, space, coordinates))
-  if space.form is :rectangular or space.form.is_grey(point) { return point }
+// A stop's colour in the space that it's mixed in, and the coordinates there that it's mixed as.
+internal data MixingPoint { given: Triple, mixed: Triple }
+
+internal fn MixingPoint.of(source: Space, space: Space, coordinates: Triple) -> MixingPoint {
+  given = convert(source, space, coordinates)
+  point = MixingPoint { given, mixed: space.form.with_positive_chroma(given) }
+  if space.form is :rectangular or space.form.is_grey(point.mixed) { return point }
 
   [lightness, chroma, _] = convert(source, oklch, coordinates)
   if chroma.is_finite() and chroma.abs() <= max_grey_chroma * lightness.abs() {
-    return convert(oklch, space, [lightness, 0.0, 0.0])
+    return MixingPoint { given, mixed: convert(oklch, space, [lightness, 0.0, 0.0]) }
   }
 
   point

@@ -13,7 +13,7 @@ part types/run_time
 part types/scale
 part types/xyz
 
-import ./blend { Blend, mixing_point }
+import ./blend { Blend, MixingPoint }
 import ./easing { Easing }
 import ./gamut { is_bad, is_finite, is_in_cube, is_showable, is_trimmed, meets_white_and_black }
 import ./matrix { map_three }

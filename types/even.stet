@@ -26,8 +26,8 @@ pub fn Gradient.even_samples(self, count: Size) -> List<C> fails NotFinite {
 
   // An end that's mixed as a grey is a little off the path, which takes up some of its step.
   step = 1.0 / F64(count - 1)
-  before = (@gap_to_path(@first().colour) / total).min_ignoring_nan(step)
-  after = (@gap_to_path(@last().colour) / total).min_ignoring_nan(step)
+  before = (@gap_to_path(@ends[0]) / total).min_ignoring_nan(step)
+  after = (@gap_to_path(@ends[1]) / total).min_ignoring_nan(step)
 
   // This doesn't go by positions, since two stops may be too close to have any between them.
   @spread(count, share => {
@@ -38,9 +38,8 @@ pub fn Gradient.even_samples(self, count: Size) -> List<C> fails NotFinite {
 }
 
 // The distance from a stop's colour to the one that it's mixed as.
-fn Gradient.gap_to_path(self, colour: C) -> F64 {
-  mixed = Oklab.from_space(@space, mixing_point(C.space, @space, colour.coordinates()))
-  mixed.distance(Oklab.from_space(@space, colour.to_space(@space)))
+fn Gradient.gap_to_path(self, end: MixingPoint) -> F64 {
+  Oklab.from_space(@space, end.mixed).distance(Oklab.from_space(@space, end.given))
 }
 
 // A blend is measured in straight pieces. They start out equal, and then the one that's furthest

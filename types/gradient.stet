@@ -21,11 +21,12 @@ InvalidGradient is Shown {
   }
 }
 
-// Each blend leads from the stop at its index to the next one.
+// Each blend leads from the stop at its index to the next one. `ends` has the first and last stops.
 pub type Gradient<C: Colour> {
   pub readonly stops: List<Stop<C>>,
   space: Space,
   blends: List<Blend>,
+  ends: [MixingPoint; 2],
 } where stops.size >= 2, blends.size == stops.size - 1
   claim @stops[0].position < @stops[@stops.size - 1].position
 
@@ -75,12 +76,12 @@ pub fn Gradient.with_stops(stops: [Stop<C>], through: Space, hue: HuePath = :sho
     if not (stops[i - 1].position <= stops[i].position) { fail :bad_positions }
   }
 
-  converted = stops.map(stop => stop.colour.to_space(through))
-  if not converted.all(point => point.all(value => value.is_finite())) { fail :not_finite }
+  points = stops.map(stop => MixingPoint.of(C.space, through, stop.colour.coordinates()))
+  if not points.all(point => point.given.all(value => value.is_finite())) { fail :not_finite }
 
-  points = stops.map(stop => mixing_point(C.space, through, stop.colour.coordinates()))
-  blends = List.filled_by(points.size - 1, i => Blend.new(through, points[i], points[i + 1], hue))
-  Gradient { stops: copy stops, space: through, blends }
+  last = points.size - 1
+  blends = List.filled_by(last, i => Blend.new(through, points[i].mixed, points[i + 1].mixed, hue))
+  Gradient { stops: copy stops, space: through, blends, ends: [points[0], points[last]] }
 }
 
 // There are two stops or more, in order, over a finite length above zero.
