@@ -6,6 +6,7 @@ part types/cylinders
 part types/even
 part types/gradient
 part types/lab
+part types/path
 part types/photo
 part types/pixels
 part types/rgb
