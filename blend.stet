@@ -1,6 +1,7 @@
 // A straight path between two colours in one space.
 
 import ./form { Form }
+import ./grey { is_faint }
 import ./matrix { Triple, map_three }
 import ./space { Space, convert }
 
@@ -12,10 +13,6 @@ pub type HuePath = shorter | longer | increasing | decreasing
 // rounding would decide whether a gradient from red to dark red goes through the whole rainbow.
 const hue_tolerance = 1e-6
 
-// A colour whose Oklab chroma is within this fraction of its lightness is mixed as a grey. That
-// covers a white that's published to four places, but not a colour one 8-bit level from a grey.
-const max_grey_chroma = 0.0002
-
 const oklch = Space.lch(:oklab)
 
 // A stop's colour in the space that it's mixed in, and the coordinates there that it's mixed as.
@@ -24,14 +21,18 @@ internal data MixingPoint { given: Triple, mixed: Triple }
 internal fn MixingPoint.of(source: Space, space: Space, coordinates: Triple) -> MixingPoint {
   given = convert(source, space, coordinates)
   point = MixingPoint { given, mixed: space.form.with_positive_chroma(given) }
-  if space.form is :rectangular or space.form.is_grey(point.mixed) { return point }
+
+  // In a space with no hue, a faint tint stays faint.
+  if space.form is :rectangular { return point }
+
+  // An exact grey isn't swapped for another. This is why a white or a black that's given in the HSL
+  // or HSV that it's mixed in keeps its saturation, which the swap below would set to 0.
+  if space.form.has_no_hue(point.mixed) { return point }
 
   [lightness, chroma, _] = convert(source, oklch, coordinates)
-  if chroma.is_finite() and chroma.abs() <= max_grey_chroma * lightness.abs() {
-    return MixingPoint { given, mixed: convert(oklch, space, [lightness, 0.0, 0.0]) }
-  }
+  if not is_faint(chroma, lightness) { return point }
 
-  point
+  MixingPoint { given, mixed: convert(oklch, space, [lightness, 0.0, 0.0]) }
 }
 
 internal type Blend { from: Triple, to: Triple }
@@ -42,9 +43,9 @@ internal fn Blend.new(space: Space, from: Triple, to: Triple, path: HuePath) -> 
   hue = form.hue_position() else return blend
 
   // A grey has no hue of its own, so it takes that of the other end.
-  if form.is_grey(from) {
+  if form.has_no_hue(from) {
     blend.from[hue] = to[hue]
-  } else if form.is_grey(to) {
+  } else if form.has_no_hue(to) {
     blend.to[hue] = from[hue]
   } else {
     (start, end) = (from[hue].floor_mod(360.0), to[hue].floor_mod(360.0))

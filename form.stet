@@ -1,14 +1,11 @@
 // Cylindrical coordinates. Hues are in degrees, and come out from 0 up to but not including 360.
 
+import ./grey { is_rounding_error }
 import ./matrix { Triple, map_three }
 
 // polar is lightness, chroma and hue, around a perceptual space. hsl and hsv are around RGB, and
 // begin with the hue. Each has its chroma or saturation in the middle.
 internal type Form = rectangular | polar | hsl | hsv
-
-// A colour whose chroma is within this fraction of its lightness is a grey with rounding errors. It
-// gets a chroma and a hue of zero, and not whatever the errors would suggest.
-const grey_tolerance = 1e-12
 
 internal fn Form.from_rectangular(self, c: Triple) -> Triple {
   match self {
@@ -39,9 +36,9 @@ internal fn Form.hue_position(self) -> Int? {
 }
 
 // Whether a cylindrical colour's hue makes no difference, as with HSL's white at any saturation.
-internal fn Form.is_grey(self, c: Triple) -> Bool {
+internal fn Form.has_no_hue(self, c: Triple) -> Bool {
   rectangular = @to_rectangular(c)
-  @nearby_grey(rectangular) is not none or @from_rectangular(rectangular)[1] == 0.0
+  @grey_within_rounding(rectangular) is not none or @from_rectangular(rectangular)[1] == 0.0
 }
 
 // The same colour, with a negative polar chroma turned into the positive one at the opposite hue.
@@ -50,20 +47,16 @@ internal fn Form.with_positive_chroma(self, c: Triple) -> Triple {
 }
 
 // For channels on their way to HSL or HSV, the grey that they're within rounding errors of.
-internal fn Form.nearby_grey(self, channels: Triple) -> Triple? {
+internal fn Form.grey_within_rounding(self, channels: Triple) -> Triple? {
   if self is not (:hsl | :hsv) { return none }
   cone = Hexcone.of(channels)
-  if is_negligible(cone.chroma, cone.highest) { [cone.highest; 3] } else { none }
-}
-
-fn is_negligible(chroma: F64, lightness: F64) -> Bool {
-  chroma.is_finite() and chroma <= grey_tolerance * lightness.abs()
+  if is_rounding_error(cone.chroma, cone.highest) { [cone.highest; 3] } else { none }
 }
 
 fn to_polar(lab: Triple) -> Triple {
   [lightness, a, b] = lab
   chroma = a.hypot(b)
-  if is_negligible(chroma, lightness) { return [lightness, 0.0, 0.0] }
+  if is_rounding_error(chroma, lightness) { return [lightness, 0.0, 0.0] }
   [lightness, chroma, b.atan2(a).to_degrees().floor_mod(360.0)]
 }
 

@@ -2,6 +2,7 @@
 
 import ./basis { Basis }
 import ./form { Form }
+import ./grey { moves_light_too_far }
 import ./matrix { Triple, magnitude, map_three }
 import ./perceptual { Model, Perceptual }
 import ./profile { Profile }
@@ -10,10 +11,6 @@ import ./white { White }
 
 // A linear channel that's within this fraction of the brightest one is dark, with rounding errors.
 const dark_tolerance = 1e-12
-
-// Taking a colour for a grey may move its X, Y and Z by at most this fraction of its light, or
-// round trips would miss their tolerance. Only a steep curve or odd primaries come near it.
-const max_grey_error = 1e-11
 
 // How coordinates stand for the linear light on a basis.
 type Encoding = linear | curved(Transfer) | perceptual(Model)
@@ -64,10 +61,10 @@ internal fn convert(from: Space, to: Space, coordinates: Triple) -> Triple {
 
 // Makes a grey's channels equal on their way to HSL or HSV, so that rounding doesn't give it a hue.
 fn Space.settle_grey(self, channels: Triple, encoding: Encoding) -> Triple {
-  grey = @form.nearby_grey(channels) else return channels
+  grey = @form.grey_within_rounding(channels) else return channels
   (light, level) = (encoding.decode(channels), encoding.decode(grey)[0])
   error = magnitude(@basis.to_hub.apply(map_three(light, channel => channel - level)))
-  if error > max_grey_error * level.abs() { channels } else { grey }
+  if moves_light_too_far(error, level) { channels } else { grey }
 }
 
 // How many degrees the rounding in a dark channel has turned an HSL or HSV colour's hue. A curve
