@@ -132,8 +132,9 @@ internal fn Easing.excess(self, from: Space, coordinates: Triple) -> Excess? fai
   Excess { loss: (chroma_of(lab) - kept).max_ignoring_nan(least_loss), room, hue: hue_of(lab) }
 }
 
-// The answer for a colour that isn't muted, given the rim's chroma and the room at its hue.
-fn Easing.give_way(
+// The answer for a colour that isn't muted, given the rim's chroma and the room at its hue. As a
+// call of its own, this would add about 1% to the work on a vivid photo.
+inline fn Easing.give_way(
   self,
   tint: Tint,
   rim: F64,
