@@ -1,25 +1,20 @@
 import random
-import ./colourspace { Colour, Oklch, RgbSpace, Space, Srgb, Xyz, D65 }
-import ./tests/helpers { any_profile, between }
+import ./colourspace { Colour, Oklch, RgbSpace, Space, Srgb }
+import ./tests/helpers { any_profile, between, most_chroma }
 
 fn rim_at(profile: Profile, lightness: F64, hue: F64) -> F64 {
   Rim.for_photo(profile).chroma_at(lightness, hue.to_radians().cos(), hue.to_radians().sin())
-}
-
-// The most chroma that fits, as mapping one colour finds it.
-fn most_inside(profile: Profile, lightness: F64, hue: F64) -> F64 {
-  Oklch.from_space(Space.rgb(profile), Oklch(lightness, 100, hue).fit_profile(profile)).chroma
 }
 
 test "away from blue, sRGB's rim is its surface" (seed: Int) {
   var rng = random.new(seed)
   (lightness, hue) = (between(edit rng, 0.001, 0.999), between(edit rng, -95.0, 250.0))
   expect rim_at(Srgb.profile, lightness, hue)
-    .is_near(most_inside(Srgb.profile, lightness, hue), 1e-9)
+    .is_near(most_chroma(Srgb.profile, lightness, hue), 1e-9)
 }
 
 test "the rim has no step at blue, where the surface has" {
-  expect most_inside(Srgb.profile, 0.45, 264.06) - most_inside(Srgb.profile, 0.45, 264.05) > 0.04
+  expect most_chroma(Srgb.profile, 0.45, 264.06) - most_chroma(Srgb.profile, 0.45, 264.05) > 0.04
   for step in 0..2000 {
     hue = 250.0 + F64(step) * 0.01
     expect rim_at(Srgb.profile, 0.45, hue).is_near(rim_at(Srgb.profile, 0.45, hue + 0.01), 4e-4)
@@ -72,7 +67,7 @@ test "in any gamut, the rim is the greatest worth that a scan finds, and isn't i
   )
 
   // As README.md says, `fit`'s answer only comes back to 1e-4 if it leaves one of the cones dark.
-  inside = most_inside(profile, lightness, hue)
+  inside = most_chroma(profile, lightness, hue)
   has_a_dark_cone = steps.any(step => (lightness + inside * step).abs() < 1e-3 * lightness)
   expect rim >= inside - if has_a_dark_cone { 1e-4 } else { 1e-9 }
 }

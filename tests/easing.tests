@@ -6,7 +6,8 @@ import colourspace {
 }
 import random
 import ./helpers {
-  Aces, any_channel, any_target, any_triple, between, built_in, hue_gap, in_oklch, most_chroma,
+  Aces, any_channel, any_target, any_triple, between, built_in, hue_gap, in_oklch,
+  longest_step_up_close, most_chroma,
 }
 
 // The measurement of some other photo, which is anything from inside to far outside, at one hue, a
@@ -100,7 +101,7 @@ test "a photo that's barely beyond a face, an edge or a corner barely changes" (
   var rng = random.new(seed)
   nudge = 10.0.pow(between(edit rng, -9.0, -3.0))
   colours = List.filled_by(20, _ => {
-    channels = List.filled_by(3, _ => [0.0, rng.float(), 1.0][rng.below(3)])
+    channels = List.filled_by(3, _ => any_channel(edit rng))
     inside = Rgb<Srgb>(channels[0], channels[1], channels[2]).to<Oklab>()
     [lightness, a, b] = any_triple(edit rng, nudge)
     Oklab(inside.lightness + lightness, inside.a + a, inside.b + b)
@@ -122,27 +123,8 @@ test "any photo lands inside any target, and preparing it again changes nothing"
   expect Photo.from_space(Space.rgb(target), prepared).prepare_profile(target) == prepared
 }
 
-// Follows the longest step along a line of colours, ever closer. An edge would never get shorter.
 fn last_step(from: Oklab, to: Oklab, target: Profile, measurement: Measurement) -> F64 {
-  var start = from, end = to, longest = 0.0
-  for _ in 0..7 {
-    line = List.filled_by(33, i => {
-      mix = List.filled_by(3, axis => {
-        start.coordinates()[axis] * F64(32 - i) / 32.0 + end.coordinates()[axis] * F64(i) / 32.0
-      })
-
-      Oklab(mix[0], mix[1], mix[2])
-    })
-
-    light = Photo(line)
-      .prepare_profile(target, measurement)
-      .map(channels => channels.map(channel => target.transfer.decode(channel)))
-    steps = List.filled_by(32, i => [0, 1, 2].sum(c => (light[i + 1][c] - light[i][c]).abs()))
-    at = steps.find_max_by(step => step) else panic("there are steps")
-    (start, end, longest) = (line[at], line[at + 1], steps[at])
-  }
-
-  longest
+  longest_step_up_close(from, to, target, line => Photo(line).prepare_profile(target, measurement))
 }
 
 fn any_oklab(edit rng: random.Rng, margin: F64) -> Oklab {

@@ -3,7 +3,7 @@ import colourspace {
   Perceptual, Photo, ProPhoto, Rec2020, Rgb, RgbSpace, Srgb,
 }
 import random
-import ./helpers { Aces, Tungsten, between, error, hue_gap }
+import ./helpers { Aces, Tungsten, between, error, hex, hue_gap }
 
 fn is_in_cube(colour: any Colour) -> Bool { colour.coordinates().all(c => 0.0 <= c <= 1.0) }
 
@@ -77,9 +77,7 @@ test "the dents cost what README.md says" {
 
 // The colour in sRGB by `fit`, by `fit_smoothly`, and as a photo of one pixel.
 fn three_ways<C: Colour>(colour: C) -> List<Text> {
-  [colour.fit<Srgb>(), colour.fit_smoothly<Srgb>(), Photo([colour]).prepare<Srgb>()[0]].map(
-    answer => Srgb.to_hex(answer)
-  )
+  hex([colour.fit<Srgb>(), colour.fit_smoothly<Srgb>(), Photo([colour]).prepare<Srgb>()[0]])
 }
 
 test "Display P3's blue comes out differently as one colour, in a scale and in a photo" {

@@ -1,6 +1,6 @@
 import colourspace {
-  AdobeRgb, Colour, DisplayP3, Illuminant, Oklch, Primaries, ProPhoto, Profile, Rec2020, Rgb,
-  RgbSpace, Space, Srgb, Transfer, White,
+  AdobeRgb, Colour, DisplayP3, Gradient, Illuminant, Oklab, Oklch, Primaries, ProPhoto, Profile,
+  Rec2020, Rgb, RgbSpace, Space, Srgb, Transfer, White,
 }
 import random
 
@@ -21,6 +21,8 @@ Aces is RgbSpace {
 }
 
 pub fn srgb(hex: Str) -> Rgb<Srgb> { Srgb.from_hex(hex) else panic("the hex is valid") }
+
+pub fn hex(colours: [Rgb<Srgb>]) -> List<Text> { colours.map(colour => Srgb.to_hex(colour)) }
 
 // The largest difference between a colour's coordinates and the expected ones. It's NaN if any is.
 pub fn error(colour: any Colour, expected: [F64; 3]) -> F64 {
@@ -77,8 +79,13 @@ pub const built_in = [
   ProPhoto.profile,
 ]
 
-pub fn any_target(edit rng: random.Rng) -> Profile {
-  if rng.below(3) == 0 { any_profile(edit rng) } else { built_in[rng.below(built_in.size)] }
+// A built-in profile, or one time in `random_one_in`, a random one.
+pub fn any_target(edit rng: random.Rng, random_one_in: Int = 3) -> Profile {
+  if rng.below(random_one_in) == 0 {
+    any_profile(edit rng)
+  } else {
+    built_in[rng.below(built_in.size)]
+  }
 }
 
 // Most colours made of these are on a gamut's faces, edges or corners.
@@ -88,6 +95,27 @@ pub fn in_oklch(profile: Profile, channels: [F64; 3]) -> Oklch {
   Oklch.from_space(Space.rgb(profile), channels)
 }
 
+// The most chroma that fits, as mapping one colour finds it.
 pub fn most_chroma(profile: Profile, lightness: F64, hue: F64) -> F64 {
   in_oklch(profile, Oklch(lightness, 100, hue).fit_profile(profile)).chroma
+}
+
+// Follows the longest step along a line of colours, ever closer, and returns its length in the
+// target's linear light. An edge would never get shorter. `show` gives the target's channels.
+pub fn longest_step_up_close(
+  from: Oklab,
+  to: Oklab,
+  target: Profile,
+  show: fn([Oklab]) -> List<[F64; 3]>,
+) -> F64 {
+  var start = from, end = to, longest = 0.0
+  for _ in 0..7 {
+    line = Gradient.new([start, end], Oklab.space).samples(33)
+    light = show(line).map(channels => channels.map(channel => target.transfer.decode(channel)))
+    steps = List.filled_by(32, i => [0, 1, 2].sum(c => (light[i + 1][c] - light[i][c]).abs()))
+    at = steps.find_max_by(step => step) else panic("there are steps")
+    (start, end, longest) = (line[at], line[at + 1], steps[at])
+  }
+
+  longest
 }

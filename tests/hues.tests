@@ -1,11 +1,10 @@
 // A photo's colours give way only near the hues that need the room.
 
 import colourspace { Colour, DisplayP3, Oklch, Photo, Rec2020, Rgb, RgbSpace, Srgb }
+import ./helpers { hex }
 
 const green = Rgb<DisplayP3>(0, 1, 0)
 const wide_red = Rgb<DisplayP3>(1, 0, 0)
-
-fn hex(colours: [Rgb<Srgb>]) -> List<Text> { colours.map(colour => Srgb.to_hex(colour)) }
 
 fn chromas(colours: [Rgb<Srgb>]) -> List<F64> { colours.map(colour => colour.to<Oklch>().chroma) }
 

@@ -4,7 +4,7 @@ import colourspace {
   Colour, D50, DifferentTargets, DisplayP3, Illuminant, Oklab, Oklch, Photo, PixelNotFinite,
   ProPhoto, Profile, Rgb, RgbSpace, Space, Srgb, Transfer,
 }
-import ./helpers { most_chroma }
+import ./helpers { hex, most_chroma }
 
 const blue_ramp: List<[u8; 3]> = List.filled_by(256, level => [0, 0, u8.wrap(level)])
 
@@ -19,8 +19,6 @@ const portrait: List<[u8; 3]> = [
 fn in_p3(pixels: [[u8; 3]]) -> List<Rgb<DisplayP3>> {
   pixels.map(pixel => Rgb<DisplayP3>.from_8_bit(pixel))
 }
-
-fn hex(colours: [Rgb<Srgb>]) -> List<Text> { colours.map(colour => Srgb.to_hex(colour)) }
 
 fn has_no_edge_from_200(ramp: [Rgb<Srgb>]) -> Bool {
   every level in 200..256 { ramp[level].distance(ramp[level - 1]) <= 0.01 }

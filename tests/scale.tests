@@ -2,7 +2,9 @@
 
 import colourspace { Colour, Gradient, HuePath, NotFinite, Oklab, Oklch, Profile, Rgb, Space, Srgb }
 import random
-import ./helpers { any_channel, any_target, between, built_in, hue_gap, srgb }
+import ./helpers {
+  any_channel, any_target, between, built_in, hex, hue_gap, longest_step_up_close, srgb,
+}
 
 // The recipe's second half, which brings a gradient's samples into the target.
 fn shown<C: Colour>(samples: [C]) -> List<Rgb<Srgb>> {
@@ -28,7 +30,7 @@ test "a scale to or from pure blue has no edge" {
 
 test "a scale of nine from blue to white has these colours" {
   samples = Gradient.new([srgb("#0000ff"), srgb("#ffffff")], Oklab.space).even_samples(9)
-  expect shown(samples).map(colour => Srgb.to_hex(colour)).join(" ")
+  expect hex(shown(samples)).join(" ")
     == "#0000ff #0f4cff #346fff #578bff #79a4ff #9abbff #bcd2ff #dde9ff #ffffff"
 }
 
@@ -90,7 +92,6 @@ test "a sample that's inside is only converted, and the others bend no more than
   }
 }
 
-// This follows the longest step, ever closer. An edge would never get shorter.
 test "a scale has no edge in any target" (seed: Int) {
   var rng = random.new(seed)
   target = any_target(edit rng)
@@ -101,14 +102,5 @@ test "a scale has no edge in any target" (seed: Int) {
     for edit end in ends { end.lightness = end.lightness.clamp(0.05, 0.95) }
   }
 
-  var longest = 0.0
-  for _ in 0..7 {
-    samples = Gradient.new(ends, Oklab.space).samples(33)
-    light = shown_in(target, samples).map(channels => channels.map(c => target.transfer.decode(c)))
-    steps = List.filled_by(32, i => [0, 1, 2].sum(c => (light[i + 1][c] - light[i][c]).abs()))
-    at = steps.find_max_by(step => step) else panic("there are steps")
-    (ends, longest) = (copy samples[at..at + 2], steps[at])
-  }
-
-  expect longest < 1e-6
+  expect longest_step_up_close(ends[0], ends[1], target, line => shown_in(target, line)) < 1e-6
 }

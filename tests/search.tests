@@ -2,24 +2,12 @@
 // edges and corners. None of this is proved, and the final trim to 0 to 1 would hide a bad answer.
 
 import colourspace {
-  AdobeRgb, Colour, D50, D65, DisplayP3, Illuminant, Oklab, Oklch, Perceptual, Primaries, Transfer,
-  White, ProPhoto, Profile, Rec2020, RgbSpace, Space, Srgb, Xyz,
+  Colour, D50, D65, Illuminant, Oklab, Oklch, Perceptual, Primaries, Profile, RgbSpace, Space, Srgb,
+  Transfer, White, Xyz,
 }
 import random
-import ./helpers { any_profile, between, hue_gap }
+import ./helpers { any_profile, any_target, between, hue_gap }
 import ./model
-
-const built_in = [
-  Srgb.profile,
-  DisplayP3.profile,
-  AdobeRgb.profile,
-  Rec2020.profile,
-  ProPhoto.profile,
-]
-
-fn any_target(edit rng: random.Rng) -> Profile {
-  if rng.below(2) == 0 { built_in[rng.below(built_in.size)] } else { any_profile(edit rng) }
-}
 
 // A perceptual space, and its white's lightness.
 fn any_holding(edit rng: random.Rng) -> (Perceptual, F64) {
@@ -66,7 +54,7 @@ fn check_search(colour: Xyz<D65>, target: Profile, holding: Perceptual, white: F
 
 test "mapping keeps hue, lightness and the most chroma, even next to black or white" (seed: Int) {
   var rng = random.new(seed)
-  target = any_target(edit rng)
+  target = any_target(edit rng, random_one_in: 2)
   (holding, white) = any_holding(edit rng)
   margin = 10.0.pow(between(edit rng, -9.0, -1.0))
   for level in [margin, between(edit rng, 0.01, 0.99), 1.0 - margin] {
@@ -81,7 +69,7 @@ test "mapping keeps hue, lightness and the most chroma, even next to black or wh
 
 test "so it does for a colour that's barely beyond a face, an edge or a corner" (seed: Int) {
   var rng = random.new(seed)
-  target = any_target(edit rng)
+  target = any_target(edit rng, random_one_in: 2)
   (holding, white) = any_holding(edit rng)
   beyond = 10.0.pow(between(edit rng, -11.0, -2.0))
   var light = [0.0; 3]
