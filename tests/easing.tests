@@ -9,28 +9,7 @@ import ./helpers {
   Aces, any_channel, any_target, any_triple, between, built_in, hue_gap, in_oklch,
   longest_step_up_close, most_chroma,
 }
-
-// The measurement of some other photo, which is anything from inside to far outside, at one hue, a
-// few or all of them.
-fn any_measurement(edit rng: random.Rng, target: Profile) -> Measurement {
-  beyond = [-0.1, 10.0.pow(between(edit rng, -4.0, 0.0)), 10.0][rng.below(3)]
-  (count, first) = ([1, 5, 60][rng.below(3)], between(edit rng, 0.0, 360.0))
-  colours = List.filled_by(count, i => {
-    hue = first + 360.0 * F64(i) / F64(count)
-    Oklch(0.6, most_chroma(target, 0.6, hue) + beyond, hue)
-  })
-
-  Photo(colours).measure(target)
-}
-
-// Mostly blues and yellows, where sRGB's surface is hardest to follow. No level is the highest.
-fn any_pixel(edit rng: random.Rng) -> [u8; 3] {
-  match rng.below(3) {
-    0 => [u8(rng.below(60)), u8(rng.below(90)), u8(rng.below(255))]
-    1 => [u8(254 - rng.below(40)), u8(254 - rng.below(20)), u8(rng.below(255))]
-    else => [u8(rng.below(255)), u8(rng.below(255)), u8(rng.below(255))]
-  }
-}
+import ./photo/samples { any_colours, any_measurement, any_pixel }
 
 test "a pixel keeps its lightness and hue, gains no chroma, and stays near its neighbours" (
   seed: Int,
@@ -162,15 +141,6 @@ test "an imaginary colour that's inside is only converted, even if it's as dark 
   expect Photo(colours).prepare<Aces>()[0] == colours[0]
 }
 
-// Colours of any hue, from muted to absurdly far outside. Some are right on the target's surface.
-fn any_colours(edit rng: random.Rng, target: Profile, count: Size) -> List<Oklch> {
-  List.filled_by(count, _ => {
-    (lightness, hue) = (between(edit rng, 0.01, 0.99), between(edit rng, 0.0, 360.0))
-    share = [between(edit rng, 0.4, 1.0), 1.0, between(edit rng, 1.0, 2.0), 1e200][rng.below(4)]
-    Oklch(lightness, share * most_chroma(target, lightness, hue), hue)
-  })
-}
-
 test "a pixel makes no difference 45 degrees away, in the photo or behind a measurement" (
   seed: Int,
 ) {
@@ -212,18 +182,6 @@ test "a colour that's inside is only converted, unless one that's outside is wit
     hue = in_oklch(target, channels).hue
     if others.all(other => hue_gap(other.hue, hue) >= 45.0) { expect prepared[i] == channels }
   }
-}
-
-test "the reach is the most that any pixel gives up, and tiles measure as the whole" (seed: Int) {
-  var rng = random.new(seed)
-  colours = any_colours(edit rng, Srgb.profile, 12)
-  tiles = colours.map(colour => Photo([colour]).measure(Srgb.profile))
-  expect Photo(colours).measure(Srgb.profile).reach == tiles.map(tile => tile.reach).max()
-
-  var whole = tiles[0]
-  for tile in reverse tiles { whole = whole.combined(tile) }
-  expect whole.reach == tiles.map(tile => tile.reach).max()
-  expect Photo(colours).prepare<Srgb>(whole) == Photo(colours).prepare<Srgb>()
 }
 
 test "a colour gives way no more than if each pixel near it were at its own hue" (seed: Int) {

@@ -2,26 +2,24 @@
 
 import colourspace { Colour, DisplayP3, Oklch, Photo, Rec2020, Rgb, RgbSpace, Srgb }
 import ./helpers { hex }
+import ./photo/samples { chromas_of, petal, wide_green }
 
-const green = Rgb<DisplayP3>(0, 1, 0)
 const wide_red = Rgb<DisplayP3>(1, 0, 0)
-
-fn chromas(colours: [Rgb<Srgb>]) -> List<F64> { colours.map(colour => colour.to<Oklch>().chroma) }
 
 test "a green leaf doesn't change a red, blue or orange coat" {
   pixels: List<[u8; 3]> = [[255, 0, 0], [0, 0, 255], [255, 128, 0]]
   coats = pixels.map(pixel => Rgb<Srgb>.from_8_bit(pixel))
-  colours = [green.to<Rgb<Srgb>>()] + coats
+  colours = [wide_green.to<Rgb<Srgb>>()] + coats
   prepared = Photo(colours).prepare<Srgb>()
   expect hex(prepared) == ["#00f74f", "#ff0000", "#0000ff", "#ff8000"]
   expect prepared[1..] == coats
 
-  in_p3 = [green] + coats.map(coat => coat.to<Rgb<DisplayP3>>())
-  expect hex(Photo(in_p3).prepare<Srgb>()) == hex(prepared)
+  all_in_p3 = [wide_green] + coats.map(coat => coat.to<Rgb<DisplayP3>>())
+  expect hex(Photo(all_in_p3).prepare<Srgb>()) == hex(prepared)
 }
 
 test "two colours that are outside each give what they do alone, and the reach is the greater" {
-  colours = [wide_red, green]
+  colours = [wide_red, wide_green]
   prepared = Photo(colours).prepare<Srgb>()
   expect hex(prepared) == ["#ff3428", "#00f74f"]
   expect prepared == colours.flat_map(colour => Photo([colour]).prepare<Srgb>())
@@ -29,12 +27,11 @@ test "two colours that are outside each give what they do alone, and the reach i
 }
 
 test "a petal has the same detail beside a leaf" {
-  petal = List.filled_by(64, i => Oklch(0.6, 0.246 + 0.03 * F64(i) / 63.0, 29))
-  with_leaf = petal + [green.to<Oklch>()]
+  with_leaf = petal + [wide_green.to<Oklch>()]
   prepared = Photo(with_leaf).prepare<Srgb>()
   expect prepared[..64] == Photo(petal).prepare<Srgb>()
 
-  after = chromas(prepared)
+  after = chromas_of(prepared)
   expect every i in 1..64 { after[i] > after[i - 1] }
 }
 
@@ -48,13 +45,13 @@ test "a pixel's own hue still gives way, and those on either side don't" {
   expect colours.map(colour => colour.is_inside<Srgb>()) == [false, true, true, true]
 
   prepared = Photo(colours).prepare<Srgb>()
-  after = chromas(prepared)
+  after = chromas_of(prepared)
   expect after[1] < 0.255 and after[1] < after[0]
   expect prepared[2..] == colours[2..].map(colour => colour.to<Rgb<Srgb>>())
 }
 
 test "a frame with a green light doesn't dull the reds of another" {
-  first = Photo([green]).measure(Srgb.profile)
+  first = Photo([wide_green]).measure(Srgb.profile)
   frame = Photo([wide_red, Rgb<Srgb>(1, 0, 0).to<Rgb<DisplayP3>>()])
   expect hex(frame.prepare<Srgb>(first)) == ["#ff3428", "#ff0000"]
 

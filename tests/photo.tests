@@ -1,24 +1,8 @@
 // The cases that preparing a photo was asked to meet, and some odd input.
 
-import colourspace {
-  Colour, D50, DifferentTargets, DisplayP3, Illuminant, Oklab, Oklch, Photo, PixelNotFinite,
-  ProPhoto, Profile, Rgb, RgbSpace, Space, Srgb, Transfer,
-}
+import colourspace { Colour, DisplayP3, Oklab, Oklch, Photo, ProPhoto, Rgb, RgbSpace, Srgb }
 import ./helpers { hex, most_chroma }
-
-const blue_ramp: List<[u8; 3]> = List.filled_by(256, level => [0, 0, u8.wrap(level)])
-
-const portrait: List<[u8; 3]> = [
-  [255, 0, 0],
-  [0, 255, 0],
-  [194, 150, 130],
-  [128, 128, 128],
-  [255, 255, 255],
-]
-
-fn in_p3(pixels: [[u8; 3]]) -> List<Rgb<DisplayP3>> {
-  pixels.map(pixel => Rgb<DisplayP3>.from_8_bit(pixel))
-}
+import ./photo/samples { blue_ramp, in_p3, petal, portrait }
 
 fn has_no_edge_from_200(ramp: [Rgb<Srgb>]) -> Bool {
   every level in 200..256 { ramp[level].distance(ramp[level - 1]) <= 0.01 }
@@ -34,7 +18,6 @@ test "the blue ramp has no edge, where mapping one colour at a time has" {
 }
 
 test "a petal keeps its detail, where mapping one colour at a time makes it flat" {
-  petal = List.filled_by(64, i => Oklch(0.6, 0.246 + 0.03 * F64(i) / 63.0, 29))
   expect Set.of(hex(petal.map(colour => colour.fit<Srgb>()))).size == 1
 
   prepared = Photo(petal).prepare<Srgb>()
@@ -79,23 +62,6 @@ test "a lightness of exactly 1 or 0 is white or black, and makes no other colour
   expect Photo(colours).prepare<Srgb>() == [Rgb<Srgb>(1, 1, 1), Rgb<Srgb>(0, 0, 0), red.fit<Srgb>()]
 }
 
-test "a bad photo fails at its first bad pixel" {
-  var colours = in_p3(portrait)
-  colours[2].green = each(F64.nan(), -F64.infinity(), 1e130)
-  colours[4].red = F64.infinity()
-  photo = Photo(colours)
-  expect photo.prepare<Srgb>() fails PixelNotFinite { position: 2 }
-  expect photo.measure(Srgb.profile) fails PixelNotFinite { position: 2 }
-
-  measurement = Photo(colours[..each(0, 2)]).measure(Srgb.profile)
-  expect photo.prepare<Srgb>(measurement) fails PixelNotFinite { position: 2 }
-}
-
-test "an empty photo gives an empty one" {
-  colours = List<Oklab>()
-  expect Photo(colours).prepare<Srgb>().is_empty()
-}
-
 test "a chroma that's finite but absurd lands on the rim, and leaves other colours in order" {
   huge = each(1e10, 1e200, F64.max_value())
   colours = [Oklab(0.6, huge, huge), Oklab(0.6, 0.2, 0.2), Oklab(0.6, 0.1, 0.1)]
@@ -120,37 +86,6 @@ test "pixels that are inside come out as they went in, and so do those that were
   }
 }
 
-fn as_from_a_file(profile: Profile) -> Profile {
-  Profile.new(profile.primaries, profile.white, profile.transfer)
-}
-
-test "profiles made at run time give what their types do" {
-  (source, target) = (as_from_a_file(DisplayP3.profile), as_from_a_file(Srgb.profile))
-  colours = in_p3(portrait)
-  typed = Photo(colours).prepare<Srgb>()
-  expect Photo.from_8_bit(source, portrait).prepare_8_bit(target)
-    == typed.map(colour => colour.to_8_bit())
-
-  coordinates = colours.map(colour => colour.coordinates())
-  expect Photo.from_space(Space.rgb(source), coordinates).prepare_profile(target)
-    == typed.map(colour => colour.coordinates())
-}
-
-test "pixels are read and rounded as one colour's are" (
-  bytes: List<[u8; 3]>,
-  words: List<[u16; 3]>,
-) {
-  colours = in_p3(bytes)
-  from_8 = Photo.from_8_bit(DisplayP3.profile, bytes)
-  expect from_8.prepare<Srgb>() == Photo(colours).prepare<Srgb>()
-  expect from_8.prepare_8_bit(Srgb.profile) == from_8.prepare<Srgb>().map(c => c.to_8_bit())
-
-  deep_colours = words.map(pixel => Rgb<ProPhoto>.from_16_bit(pixel))
-  from_16 = Photo.from_16_bit(ProPhoto.profile, words)
-  expect from_16.prepare<Srgb>() == Photo(deep_colours).prepare<Srgb>()
-  expect from_16.prepare_16_bit(Srgb.profile) == from_16.prepare<Srgb>().map(c => c.to_16_bit())
-}
-
 test "the blue ramp has no edge when it's given a grey photo's measurement" {
   greys = List.filled_by(256, level => [u8.wrap(level); 3])
   measurement = Photo.from_8_bit(DisplayP3.profile, greys).measure(Srgb.profile)
@@ -158,46 +93,4 @@ test "the blue ramp has no edge when it's given a grey photo's measurement" {
 
   prepared = Photo.from_8_bit(DisplayP3.profile, blue_ramp).prepare<Srgb>(measurement)
   expect Srgb.to_hex(prepared[0]) == "#000000" and has_no_edge_from_200(prepared)
-}
-
-test "tiles that are measured, combined in any order and applied give what the whole photo does" {
-  pixels = blue_ramp + portrait
-  tiles = [pixels[..87], pixels[87..174], pixels[174..], pixels[..0]].map(
-    tile => Photo.from_8_bit(DisplayP3.profile, tile)
-  )
-
-  var waiting = tiles.map(tile => tile.measure(Srgb.profile))
-  var measurement = waiting.remove(each(0..4))
-  measurement = measurement.combined(waiting.remove(each(0..3)))
-  measurement = waiting.remove(each(0..2)).combined(measurement).combined(waiting[0])
-
-  prepared = tiles.flat_map(tile => tile.prepare<Srgb>(measurement))
-  expect prepared == Photo.from_8_bit(DisplayP3.profile, pixels).prepare<Srgb>()
-  expect prepared == Photo(in_p3(pixels.reversed())).prepare<Srgb>().reversed()
-  expect tiles.flat_map(tile => tile.prepare_8_bit(Srgb.profile, measurement))
-    == prepared.map(colour => colour.to_8_bit())
-  expect tiles.flat_map(tile => tile.prepare_16_bit(Srgb.profile, measurement))
-    == prepared.map(colour => colour.to_16_bit())
-  expect tiles.flat_map(tile => tile.prepare_profile(Srgb.profile, measurement))
-    == prepared.map(colour => colour.coordinates())
-}
-
-test "a measurement is only for its own target's gamut" {
-  photo = Photo.from_8_bit(ProPhoto.profile, portrait)
-  (for_srgb, for_p3) = (photo.measure(Srgb.profile), photo.measure(DisplayP3.profile))
-  expect for_srgb.combined(for_p3) fails DifferentTargets {}
-  expect photo.prepare<Srgb>(for_p3) fails DifferentTargets {}
-  expect photo.prepare_8_bit(as_from_a_file(Srgb.profile), for_srgb) succeeds
-}
-
-test "a measurement suits a target with another curve, but not one with another white" {
-  pixels: List<[u8; 3]> = [[255, 0, 0], [240, 30, 20]]
-  photo = Photo.from_8_bit(DisplayP3.profile, pixels)
-  measurement = photo.measure(Srgb.profile)
-
-  other_curve = Profile.new(Srgb.profile.primaries, Srgb.profile.white, Transfer.new(1.8))
-  expect photo.prepare_8_bit(other_curve, measurement) == [[255, 39, 30], [248, 24, 19]]
-
-  other_white = Profile.new(Srgb.profile.primaries, D50.white, Srgb.profile.transfer)
-  expect photo.prepare_8_bit(other_white, measurement) fails DifferentTargets {}
 }
