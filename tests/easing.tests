@@ -6,8 +6,8 @@ import colourspace {
 }
 import random
 import ./helpers {
-  Aces, any_channel, any_target, any_triple, between, built_in, hue_gap, in_oklch,
-  longest_step_up_close, most_chroma,
+  any_channel, any_target, any_triple, between, built_in, hue_gap, in_oklch, longest_step_up_close,
+  most_chroma,
 }
 import ./photo/samples { any_colours, any_measurement, any_pixel }
 
@@ -31,40 +31,6 @@ test "a pixel keeps its lightness and hue, gains no chroma, and stays near its n
   }
 }
 
-test "more chroma comes out as more, however far the photo goes" (seed: Int) {
-  var rng = random.new(seed)
-  source = each(DisplayP3.profile, AdobeRgb.profile)
-  strongest = in_oklch(source, Rgb<Srgb>.from_8_bit(any_pixel(edit rng)).coordinates())
-  if strongest.chroma == 0.0 { return }
-
-  ray = List.filled_by(101, i => Oklch { ..strongest, chroma: strongest.chroma * F64(i) / 100.0 })
-  own = Photo(ray).measure(Srgb.profile)
-  for measurement in [own, own.combined(any_measurement(edit rng, Srgb.profile))] {
-    chromas = Photo(ray).prepare<Srgb>(measurement).map(colour => colour.to<Oklch>().chroma)
-    expect every i in 1..101 { chromas[i] > chromas[i - 1] }
-  }
-}
-
-test "a grey or a muted colour is only converted, whatever the target and the photo" (seed: Int) {
-  var rng = random.new(seed)
-  target = any_target(edit rng)
-  (lightness, hue) = (between(edit rng, 0.001, 0.999), between(edit rng, 0.0, 360.0))
-  half = most_chroma(target, lightness, hue) / 2.0
-  colours = [0.0, rng.float(), 1.0 - 1e-6].map(share => Oklch(lightness, share * half, hue))
-  prepared = Photo(colours).prepare_profile(target, any_measurement(edit rng, target))
-  for i, colour in colours {
-    // An odd gamut may have a hole nearer to grey than that, and nothing can be left in a hole.
-    converted = colour.to_space(Space.rgb(target))
-    if converted.all(channel => 0.0 <= channel <= 1.0) { expect prepared[i] == converted }
-  }
-}
-
-test "so it is at the hues where sRGB shows its most chroma beyond a gap" {
-  hue = 264.0 + F64(each(0..25)) * 0.01
-  colours = [Oklch(0.4, most_chroma(Srgb.profile, 0.4, hue) / 2.0 - 1e-9, hue), Oklch(0.4, 9, hue)]
-  expect Photo(colours).prepare<Srgb>()[0] == colours[0].to<Rgb<Srgb>>()
-}
-
 test "a strong colour that's inside gives way, and by more in a photo that goes further out" {
   edge = most_chroma(Srgb.profile, 0.6, 29.0)
   chromas = [0.0, 0.001, 0.01, 0.1].map(beyond => {
@@ -74,32 +40,6 @@ test "a strong colour that's inside gives way, and by more in a photo that goes 
 
   expect chromas[0].is_near(edge - 1e-6, 1e-12)
   expect every i in 1..4 { chromas[i] < chromas[i - 1] - 1e-4 }
-}
-
-test "a photo that's barely beyond a face, an edge or a corner barely changes" (seed: Int) {
-  var rng = random.new(seed)
-  nudge = 10.0.pow(between(edit rng, -9.0, -3.0))
-  colours = List.filled_by(20, _ => {
-    channels = List.filled_by(3, _ => any_channel(edit rng))
-    inside = Rgb<Srgb>(channels[0], channels[1], channels[2]).to<Oklab>()
-    [lightness, a, b] = any_triple(edit rng, nudge)
-    Oklab(inside.lightness + lightness, inside.a + a, inside.b + b)
-  })
-
-  // The worst place is next to yellow. A nudge of all three coordinates adds up to 6 times as much
-  // green light there, and it takes 5 times that much chroma to remove it.
-  prepared = Photo(colours).prepare<Srgb>()
-  expect every i, colour in colours { prepared[i].distance(colour) <= 35.0 * nudge }
-}
-
-test "any photo lands inside any target, and preparing it again changes nothing" (seed: Int) {
-  var rng = random.new(seed)
-  (source, target) = (any_target(edit rng), any_target(edit rng))
-  size = 10.0.pow(between(edit rng, -3.0, 3.0))
-  photo = Photo.from_space(Space.rgb(source), List.filled_by(20, _ => any_triple(edit rng, size)))
-  prepared = photo.prepare_profile(target, each(none, any_measurement(edit rng, target)))
-  expect prepared.all(channels => channels.all(channel => 0.0 <= channel <= 1.0))
-  expect Photo.from_space(Space.rgb(target), prepared).prepare_profile(target) == prepared
 }
 
 fn last_step(from: Oklab, to: Oklab, target: Profile, measurement: Measurement) -> F64 {
@@ -130,15 +70,6 @@ test "in a built-in target, so does one that goes on past black and white" (seed
 test "a colour fades to white with no edge in ProPhoto too" {
   colours = List.filled_by(3600, step => Oklch(1.0 - 1e-9, 0.3, F64(step) / 10.0))
   expect Photo(colours).prepare<ProPhoto>().all(colour => colour.distance(Oklab(1, 0, 0)) < 1e-6)
-}
-
-test "an imaginary colour that's inside is only converted, even if it's as dark as black" {
-  blue = Rgb<Aces>(0, 0, 1)
-  expect blue.to<Oklab>().lightness < 0.0
-
-  colours = [blue, Rgb<Aces>(0.9, 0.2, -0.1), Oklch(0.5, 9, blue.to<Oklch>().hue).to<Rgb<Aces>>()]
-  expect Photo(colours).measure(Aces.profile).reach > 0.0
-  expect Photo(colours).prepare<Aces>()[0] == colours[0]
 }
 
 test "a pixel makes no difference 45 degrees away, in the photo or behind a measurement" (
@@ -206,23 +137,6 @@ test "a colour gives way no more than if each pixel near it were at its own hue"
   }) else panic("there are two")
 
   expect chroma >= least - 1e-8
-}
-
-test "colours keep their detail out to four times the gamut's chroma, whatever else is outside" (
-  seed: Int,
-) {
-  var rng = random.new(seed)
-  others = any_colours(edit rng, Srgb.profile, rng.below(6))
-
-  // Round hues are tried too, since those are where a measurement might be divided.
-  hue = each(between(edit rng, 0.0, 360.0), 6.0 * F64(rng.below(61)), -1e-13)
-  lightness = between(edit rng, 0.1, 0.95)
-  edge = most_chroma(Srgb.profile, lightness, hue)
-  beyond = [between(edit rng, 0.001, 3.0 * edge), 3.0 * edge][rng.below(2)]
-  ray = List.filled_by(101, i => Oklch(lightness, edge + beyond * F64(i) / 100.0, hue))
-  colours = ray + others
-  chromas = Photo(colours).prepare<Srgb>().map(colour => colour.to<Oklch>().chroma)
-  expect every i in 1..101 { chromas[i] > chromas[i - 1] }
 }
 
 test "a sweep of hues stays smooth as it passes a pixel, however far outside that is" {

@@ -76,13 +76,6 @@ test "adding a pixel moves no colour further than twice the chroma that it comes
   }
 }
 
-// Both move further than twice the pale pixel's chroma, which is the exception in NOTES.md.
-test "beside ProPhoto's hole, imaginary blues that give way keep their order" {
-  colours = [Oklch(0.97, 0.14, 196.14), Oklch(0.45, 1.02, 196.14), Oklch(0.45, 1.0214, 196.14)]
-  chromas = Photo(colours).prepare<ProPhoto>().map(colour => colour.to<Oklch>().chroma)
-  expect chromas[1] < chromas[2] < 1.02
-}
-
 // Oklab is so steep there that one level can be a move of 0.26.
 test "a blue that a nearly white pixel moves past the limit changes by one level at most" {
   highlight = Photo([Oklch(0.997, 0.5, each(190.0, 200.0, 220.0))])

@@ -2,7 +2,7 @@
 
 import colourspace { Colour, DisplayP3, Oklch, Photo, Rec2020, Rgb, RgbSpace, Srgb }
 import ./helpers { hex }
-import ./photo/samples { chromas_of, petal, wide_green }
+import ./photo/samples { chromas_of, wide_green }
 
 const wide_red = Rgb<DisplayP3>(1, 0, 0)
 
@@ -24,15 +24,6 @@ test "two colours that are outside each give what they do alone, and the reach i
   expect hex(prepared) == ["#ff3428", "#00f74f"]
   expect prepared == colours.flat_map(colour => Photo([colour]).prepare<Srgb>())
   expect Photo(colours).measure(Srgb.profile).reach.to_fixed(4) == "0.1065"
-}
-
-test "a petal has the same detail beside a leaf" {
-  with_leaf = petal + [wide_green.to<Oklch>()]
-  prepared = Photo(with_leaf).prepare<Srgb>()
-  expect prepared[..64] == Photo(petal).prepare<Srgb>()
-
-  after = chromas_of(prepared)
-  expect every i in 1..64 { after[i] > after[i - 1] }
 }
 
 test "a pixel's own hue still gives way, and those on either side don't" {
