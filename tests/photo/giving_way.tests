@@ -1,11 +1,48 @@
-// A pixel that comes out nearly black or white barely changes the rest of a photo.
+// How far a colour gives way to a pixel that's outside. One that comes out nearly black or white
+// barely moves any.
 
 import colourspace {
   AdobeRgb, Colour, DisplayP3, LinearRgb, Oklch, Photo, ProPhoto, Profile, Rec2020, Rgb, RgbSpace,
   Srgb,
 }
 import random
-import ./helpers { any_target, between, in_oklch, most_chroma, srgb }
+import ../helpers { any_target, between, hue_gap, in_oklch, most_chroma, srgb }
+import ./samples { any_colours }
+
+test "a strong colour that's inside gives way, and by more in a photo that goes further out" {
+  edge = most_chroma(Srgb.profile, 0.6, 29.0)
+  chromas = [0.0, 0.001, 0.01, 0.1].map(beyond => {
+    colours = [Oklch(0.6, edge - 1e-6, 29), Oklch(0.6, edge + beyond, 29)]
+    Photo(colours).prepare<Srgb>()[0].to<Oklch>().chroma
+  })
+
+  expect chromas[0].is_near(edge - 1e-6, 1e-12)
+  expect every i in 1..4 { chromas[i] < chromas[i - 1] - 1e-4 }
+}
+
+test "a colour gives way no more than if each pixel near it were at its own hue" (seed: Int) {
+  var rng = random.new(seed)
+  (lightness, hue) = (between(edit rng, 0.01, 0.99), between(edit rng, -90.0, 240.0))
+  edge = most_chroma(Srgb.profile, lightness, hue)
+
+  // The pixels move to where this hue is widest. Beyond four times that, one would ask for less.
+  edges = List.filled_by(19, i => Oklch(F64(i + 1) / 20.0, 1, hue).fit<Srgb>().to<Oklch>())
+  widest = edges.max_by(colour => colour.chroma) else panic("there are edges")
+  others = any_colours(edit rng, Srgb.profile, 8).filter(other => {
+    Photo([other]).measure(Srgb.profile).reach <= 3.0 * widest.chroma
+  })
+
+  moved = others.filter(other => hue_gap(other.hue, hue) < 45.0).map(other => {
+    Oklch(widest.lightness, widest.chroma + Photo([other]).measure(Srgb.profile).reach, hue)
+  })
+
+  colours = [Oklch(lightness, edge, hue)]
+  [chroma, least] = [others, moved].map(pixels => {
+    Photo(colours).prepare<Srgb>(Photo(pixels).measure(Srgb.profile))[0].to<Oklch>().chroma
+  }) else panic("there are two")
+
+  expect chroma >= least - 1e-8
+}
 
 test "noise in the shadows doesn't dull a bright cyan" {
   pixels: List<[u8; 3]> = [[148, 211, 221], [0, 0, 1]]
@@ -40,7 +77,7 @@ test "a shadow that keeps little chroma moves a light colour by less than twice 
 }
 
 // A colour near this hue, from muted to far outside. Most are very dark or very light.
-fn any_colour(edit rng: random.Rng, target: Profile, near: F64) -> Oklch {
+fn any_colour_near(edit rng: random.Rng, target: Profile, near: F64) -> Oklch {
   gap = 10.0.pow(between(edit rng, -5.0, 0.0))
   lightness = [gap, 1.0 - gap, between(edit rng, 0.01, 0.99)][rng.below(3)]
   hue = near + [0.0, between(edit rng, -45.0, 45.0)][rng.below(2)]
@@ -62,7 +99,7 @@ test "adding a pixel moves no colour further than twice the chroma that it comes
   target = any_target(edit rng)
   for _ in 0..10 {
     hue = between(edit rng, 0.0, 360.0)
-    colours = List.filled_by(2 + rng.below(3), _ => any_colour(edit rng, target, hue))
+    colours = List.filled_by(2 + rng.below(3), _ => any_colour_near(edit rng, target, hue))
     [alone, without, together] = [colours[..1], colours[1..], colours[..]].map(pixels => {
       Photo(pixels).prepare_profile(target).map(channels => in_oklch(target, channels))
     }) else panic("there are three")
