@@ -1,4 +1,4 @@
-import colourspace { Colour, D50, D65, InvalidWhite, White, Xyz }
+import colourspace { Colour, D50, D65, Illuminant, InvalidWhite, Rgb, Srgb, White, Xyz }
 import ./helpers { Tungsten, error }
 
 test "adaptation takes one white to the other" {
@@ -26,4 +26,11 @@ test "a candle and a blue sky are usable whites" {
 test "a white that can't be adapted to is refused" {
   (x, y) = each((0.3, 0.0), (0.3, -0.3), (0.9, 0.3), (0.0, 0.9), (F64.nan(), 0.3), (0.3, 1e-9))
   expect White.new(x, y) fails InvalidWhite {}
+}
+
+test "white balance makes a lamp's orange white neutral, and can be undone" {
+  paper = Xyz<D65>(0.44757 / 0.40745, 1.0, 0.14498 / 0.40745).to<Rgb<Srgb>>()
+  balanced = paper.adapted(Tungsten.white, D65.white)
+  expect paper.red > 1.2 and error(balanced, [1.0, 1.0, 1.0]) < 1e-12
+  expect error(balanced.adapted(D65.white, Tungsten.white), paper.coordinates()) < 1e-12
 }

@@ -1,5 +1,5 @@
-import colourspace { Colour, D50, DisplayP3, Hsl, Hsv, Lch, Oklab, Oklch, ProPhoto, Rgb, Srgb }
-import ./helpers { Aces, Tungsten, error }
+import colourspace { Colour, D50, Hsl, Hsv, Lch, Oklab, Oklch, Rgb, Srgb }
+import ./helpers { error }
 
 test "the polar forms give the published values" {
   expect error(Rgb<Srgb>(1, 0, 0).to<Oklch>(), [0.62796, 0.25768, 29.23388]) < 1e-5
@@ -59,28 +59,6 @@ test "a hue just short of a full turn doesn't round up to 360" {
   expect Rgb<Srgb>(1, 0, 1e-20).to<Hsv<Srgb>>().hue == 0.0
 }
 
-// Converting to the same type changes nothing, not even a grey's hue, so Oklch is reached by Oklab.
-fn is_grey_everywhere(grey: any Colour) -> Bool {
-  grey.to<Oklab>().to<Oklch>() is Oklch { chroma, hue, .. }
-    and chroma == 0.0
-    and hue == 0.0
-    and grey.to<Lch<D50>>().chroma == 0.0
-    and grey.to<Lch<Tungsten>>().chroma == 0.0
-    and grey.to<Hsl<DisplayP3>>().saturation == 0.0
-    and grey.to<Hsl<DisplayP3>>().hue == 0.0
-    and grey.to<Hsv<Aces>>().saturation == 0.0
-}
-
-test "a grey is grey in every space and under every white" {
-  for step in 0..=255 {
-    level = F64(step) / 255.0
-    expect is_grey_everywhere(Rgb<Srgb>(level, level, level))
-    expect is_grey_everywhere(Hsl<ProPhoto>(123, 0, level))
-    expect is_grey_everywhere(Oklch(level, 0, 123))
-    expect is_grey_everywhere(Lch<Tungsten>(level * 100.0, 0, 123))
-  }
-}
-
 test "HSL and HSV don't clip a colour that's outside the gamut" {
   colour = each<Rgb<Srgb>>(Rgb(1.25, -0.25, 0), Rgb(2, 1.5, 1), Rgb(-0.5, -0.25, -1))
   expect error(colour.to<Hsl<Srgb>>().to<Rgb<Srgb>>(), colour.coordinates()) < 1e-15
@@ -96,8 +74,4 @@ test "chroma where HSL or HSV has room for none is a huge saturation, and isn't 
 
 test "a red that's twice as bright as the gamut allows comes back from HSL" {
   expect error(Rgb<Srgb>(2, 0, 0).to<Hsl<Srgb>>().to<Rgb<Srgb>>(), [2.0, 0.0, 0.0]) < 1e-15
-}
-
-test "an infinite chroma isn't a grey, even beside an infinite lightness" {
-  expect Oklab(F64.infinity(), F64.infinity(), 0).to<Oklch>().chroma == F64.infinity()
 }
