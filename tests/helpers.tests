@@ -1,6 +1,8 @@
+// Spaces, colours, generators and measures that several files of tests use.
+
 import colourspace {
-  AdobeRgb, Colour, DisplayP3, Gradient, Illuminant, Oklab, Oklch, Primaries, ProPhoto, Profile,
-  Rec2020, Rgb, RgbSpace, Space, Srgb, Transfer, White,
+  AdobeRgb, Colour, D50, DisplayP3, Gradient, Hsl, Hsv, Illuminant, Lch, LinearRgb, Oklab, Oklch,
+  Primaries, ProPhoto, Profile, Rec2020, Rgb, RgbSpace, Space, Srgb, Stop, Transfer, White,
 }
 import random
 
@@ -19,6 +21,22 @@ Aces is RgbSpace {
     Transfer.new(1.0),
   )
 }
+
+pub const black = Rgb<Srgb>(0, 0, 0)
+pub const white = Rgb<Srgb>(1, 1, 1)
+pub const red = Rgb<Srgb>(1, 0, 0)
+pub const blue = Rgb<Srgb>(0, 0, 1)
+
+// A space of each kind that a gradient can mix in.
+pub const mixing_spaces = [
+  Rgb<Srgb>.space,
+  LinearRgb<Srgb>.space,
+  Hsl<Srgb>.space,
+  Hsv<Srgb>.space,
+  Oklab.space,
+  Oklch.space,
+  Lch<D50>.space,
+]
 
 pub fn srgb(hex: Str) -> Rgb<Srgb> { Srgb.from_hex(hex) else panic("the hex is valid") }
 
@@ -50,12 +68,12 @@ fn any_point(edit rng: random.Rng) -> (F64, F64) {
 pub fn any_profile(edit rng: random.Rng) -> Profile {
   loop {
     (x, y) = any_point(edit rng)
-    white = White.new(x, y) catch _ { continue }
+    white_point = White.new(x, y) catch _ { continue }
     gamma = between(edit rng, 0.1, 10.0)
     toe = if rng.below(2) == 0 { 0.0 } else { 1.0 }
     transfer = Transfer.new(gamma, toe * rng.float(), toe * rng.float()) catch _ { continue }
     primaries = Primaries(any_point(edit rng), any_point(edit rng), any_point(edit rng))
-    return Profile.new(primaries, white, transfer) catch _ { continue }
+    return Profile.new(primaries, white_point, transfer) catch _ { continue }
   }
 }
 
@@ -118,4 +136,10 @@ pub fn longest_step_up_close(
   }
 
   longest
+}
+
+// Takes a position and a lightness for each stop.
+pub fn grey_ramp(stops: [(F64, F64)]) -> Gradient<Oklab> {
+  greys = stops.map(((position, lightness)) => Stop { position, colour: Oklab(lightness, 0, 0) })
+  Gradient.with_stops(greys, Oklab.space)
 }
