@@ -24,7 +24,7 @@ test "HSL and HSV give the usual values in each sixth of the circle" {
   expect Hsv<Srgb>(hue, 2.0 / 3.0, 0.75).to<Rgb<Srgb>>() == colour
 }
 
-test "HSL's saturation is relative to the room that's left near black and white" {
+test "HSL's saturation is relative to the most chroma that fits near black and white" {
   expect Rgb<Srgb>(0.25, 0, 0).to<Hsl<Srgb>>() == Hsl(0, 1, 0.125)
   expect Rgb<Srgb>(1, 0.75, 0.75).to<Hsl<Srgb>>() == Hsl(0, 1, 0.875)
 }
@@ -65,7 +65,7 @@ test "HSL and HSV don't clip a colour that's outside the gamut" {
   expect error(colour.to<Hsv<Srgb>>().to<Rgb<Srgb>>(), colour.coordinates()) < 1e-15
 }
 
-test "chroma where HSL or HSV has room for none is a huge saturation, and isn't lost" {
+test "chroma where HSL or HSV allows none is a huge saturation, and isn't lost" {
   hsl = Rgb<Srgb>(1.25, 0.75, 1).to<Hsl<Srgb>>()
   hsv = Rgb<Srgb>(0, -0.25, 0).to<Hsv<Srgb>>()
   expect hsl.saturation.abs() > 1e14 and error(hsl.to<Rgb<Srgb>>(), [1.25, 0.75, 1.0]) < 1e-15

@@ -66,7 +66,7 @@ test "even samples have no long step the longer way round, between two deep blue
 
 // These paths are the hardest to measure. The limit is tighter than the 1% that's promised, since
 // that has to hold for the worst of far more pairs than a test can draw.
-test "the longer way between any two deep blues, steps are even with room to spare" (seed: Int) {
+test "the longer way between any two deep blues, no even step is 0.2% over the median" (seed: Int) {
   var rng = random.new(seed)
   ends = List.filled_by(2, _ => Rgb<Srgb>(rng.float() / 4.0, rng.float() / 4.0, rng.float()))
   gradient = Gradient.new(ends, each(Lch<D50>.space, Lch<D65>.space), :longer)

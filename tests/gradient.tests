@@ -57,7 +57,7 @@ test "hues that differ only by rounding don't make a rainbow" {
   expect hue_gap(gradient.at(0.5).to<Oklch>().hue, red.to<Oklch>().hue) < 1e-6
 }
 
-test "nor do they on a curve with no toe, which magnifies that rounding" {
+test "equal hues don't make a rainbow on a curve with no toe, which magnifies their rounding" {
   gradient = Gradient.new([red, Rgb<Srgb>(0.5, 0, 0)], Hsl<AdobeRgb>.space, :increasing)
   expect Srgb.to_hex(gradient.at(0.5).fit<Srgb>()) == "#c00000"
 }
@@ -68,7 +68,7 @@ test "a grey takes the hue of the other end" {
   expect hue_gap(gradient.at(each(0.25, 0.75)).to<Oklch>().hue, blue.to<Oklch>().hue) < 1e-6
 }
 
-test "HSL's white counts as a grey at any saturation" {
+test "HSL's white takes the other end's hue, and keeps the saturation that it's given" {
   gradient = Gradient.new([Hsl<Srgb>(0, 1, 1), Hsl<Srgb>(240, 1, 0.5)], Hsl<Srgb>.space)
   expect gradient.at(0.5) == Hsl(240, 1, 0.75)
 }

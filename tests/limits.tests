@@ -1,4 +1,4 @@
-// The limits that NOTES.md states, each from just inside and just outside.
+// The limits that NOTES.md and README.md state, each from just inside and just outside.
 
 import colourspace {
   AdobeRgb, Colour, D50, D65, Gradient, Hsl, Hsv, HuePath, Illuminant, InvalidWhite, Lab, Lch,

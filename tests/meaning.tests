@@ -96,7 +96,7 @@ test "each type means its own space, and neither converting nor adapting clips i
   check_every_type(any_triple(edit rng, sizes[rng.below(sizes.size)]))
 }
 
-test "the same holds for a vivid red and a vivid green, however bright they are" {
+test "a vivid red and a vivid green mean the same in every type, however bright they are" {
   for size in [1.0, 3.0, 1e3, 1e30, 1e200] {
     check_every_type([0.7 * size, 0.25 * size, 0.05 * size])
     check_every_type([0.15 * size, 0.8 * size, 0.1 * size])

@@ -1,4 +1,5 @@
-// The colours between a gradient's ends, against a plain model of the rules in NOTES.md.
+// The colours between a gradient's ends, against a plain model of the rules in README.md and
+// NOTES.md.
 
 import colourspace {
   Colour, D50, D65, DisplayP3, Gradient, Hsl, Hsv, HuePath, Lab, Lch, LinearRgb, Oklab, Oklch, Rgb,

@@ -75,7 +75,7 @@ test "channels from 0 to 1 come back within 1e-9, or 1e-6 on Adobe RGB's curve, 
 }
 
 // Round numbers meet the ties and zeros in a formula, which random ones never do.
-test "round channels far outside the gamut come back too, and so do those that are barely not 0" {
+test "channels come back if they're round numbers far outside the gamut, or barely not 0" {
   steps = [1e-320, -1e-320, 1e-20, -1e-20].list() + List.filled_by(13, i => F64(i - 4) / 4.0)
   for red in steps {
     for green in steps {

@@ -1,4 +1,4 @@
-// README.md's recipe for a chart's scale.
+// A chart's scale: a gradient's samples, each brought in by `fit_smoothly`.
 
 import colourspace { Colour, Gradient, HuePath, NotFinite, Oklab, Oklch, Profile, Rgb, Space, Srgb }
 import random
@@ -6,7 +6,6 @@ import ./helpers {
   any_channel, any_target, between, built_in, hex, hue_gap, longest_step_up_close, srgb,
 }
 
-// The recipe's second half, which brings a gradient's samples into the target.
 fn shown<C: Colour>(samples: [C]) -> List<Rgb<Srgb>> {
   samples.map(sample => sample.fit_smoothly<Srgb>())
 }
@@ -28,7 +27,7 @@ test "a scale to or from pure blue has no edge" {
   for i in 1..256 { expect scale[i].distance(scale[i - 1]) <= longest }
 }
 
-test "a scale of nine from blue to white has these colours" {
+test "nine even samples from blue to white, fitted smoothly, make a ramp of known blues" {
   samples = Gradient.new([srgb("#0000ff"), srgb("#ffffff")], Oklab.space).even_samples(9)
   expect hex(shown(samples)).join(" ")
     == "#0000ff #0f4cff #346fff #578bff #79a4ff #9abbff #bcd2ff #dde9ff #ffffff"
@@ -40,7 +39,7 @@ test "a sample that's too light is white, one that's too dark is black, and NaN 
   expect Oklch(0.5, F64.nan(), 0).fit_smoothly<Srgb>() fails NotFinite {}
 }
 
-test "mapping one sample as a colour still holds its hue exactly" {
+test "`fit` holds hue exactly, which puts an edge in a scale from blue to white" {
   samples = Gradient.new([srgb("#0000ff"), srgb("#ffffff")], Oklab.space).even_samples(256)
   expect Srgb.to_hex(samples[1].fit<Srgb>()) == "#0031e7"
 }
@@ -69,7 +68,7 @@ test "between two sRGB colours through Oklab, no step gets longer by more than 0
 }
 
 // A search for the worst pair of colours ends among these, which cross the dent at full speed.
-test "nor does one from any deep blue to green" {
+test "from any deep blue to green through Oklab, no step gets longer by more than 0.01" {
   blue = Rgb<Srgb>.from_8_bit([u8(each(28..35)), 0, u8(170 + 5 * each(0..7))])
   check_steps(blue, srgb("#00ff00"))
 }

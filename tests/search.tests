@@ -67,7 +67,9 @@ test "mapping keeps hue, lightness and the most chroma, even next to black or wh
   }
 }
 
-test "so it does for a colour that's barely beyond a face, an edge or a corner" (seed: Int) {
+test "mapping keeps hue, lightness and the most chroma just beyond a face, an edge or a corner" (
+  seed: Int,
+) {
   var rng = random.new(seed)
   target = any_target(edit rng, random_one_in: 2)
   (holding, white) = any_holding(edit rng)
@@ -84,7 +86,7 @@ test "so it does for a colour that's barely beyond a face, an edge or a corner" 
   }
 }
 
-// The test above found this one, whose hue is off by just over 1e-6 degrees.
+// The test of faces, edges and corners found this one, whose hue is off by just over 1e-6 degrees.
 test "an answer that leaves a cone dark keeps its Oklab coordinates to 1e-4" {
   primaries = Primaries(
     (0.5074861874827015, 0.2260892345927904),
