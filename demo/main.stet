@@ -1,4 +1,5 @@
-// A program that uses the package as a charting tool and a photo pipeline would.
+// A program that uses the package to make a chart's scale, and to show a few single colours from a
+// camera's space in sRGB.
 
 import colourspace {
   Colour, D50, Gradient, Illuminant, Oklch, Primaries, Profile, Rgb, RgbSpace, Srgb, Transfer,
@@ -17,7 +18,7 @@ Camera is RgbSpace {
 
 fn main() {
   print_chart_scale()
-  print_photo()
+  print_single_colours()
 }
 
 fn print_chart_scale() {
@@ -30,7 +31,9 @@ fn print_chart_scale() {
   Console.print("Chart scale: {scale.join(" ")}")
 }
 
-fn print_photo() {
+// Each pixel is mapped by itself, as a colour picker would show it. For a whole picture, use
+// `Photo.prepare`, since `fit` would flatten its strong colours and could put edges in it.
+fn print_single_colours() {
   pixels: List<[u8; 3]> = [[180, 150, 130], [230, 40, 30], [20, 200, 90], [128, 128, 128]]
   for pixel in pixels {
     shot = Rgb<Camera>.from_8_bit(pixel)
