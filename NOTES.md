@@ -51,8 +51,6 @@
 
 ### Gradients
 - A grey takes the hue of the colour that it's mixed with.
-- Saturation is mixed as it's given, even if it's negative. So an exact white or black that's given
-  in the HSL or HSV that it's mixed in keeps its saturation.
 - Between opposite hues, `:shorter` increases and `:longer` decreases. Between equal hues, only
   `:longer` makes a full turn. Hues within 1e-6 degrees of equal, or of opposite, count as such. In
   HSL and HSV, that's judged as if a linear channel under 1e-12 of the largest were 0.
